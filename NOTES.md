@@ -1,0 +1,27 @@
+# Notes
+
+## Open questions
+The spec leaves these open. Each has the answer that the package gives today.
+
+- **Can a numerator be larger than its denominator?** Yes. Visits per patient is a rate too, and a
+  return can be counted before its order is. Like 0 out of 0, 3 out of 0 has no value.
+- **What is "reduced by a subgroup"?** Subtracting the subgroup's counts, group by group. Whole
+  groups can be left out too.
+- **Which of the ways to split a difference is meant?** Kitagawa's, which averages the two sides. It
+  leaves no third "interaction" part, and swapping the sides only changes the signs.
+- **Which part does a group that appears or vanishes belong to?** The mix. Its size changed, and it
+  has no rate on one side, so no change within it was seen.
+- **What if a group is 3 out of 0 in a comparison?** The comparison is refused. That group moves the
+  total but has neither a rate nor a size, so it fits neither part.
+- **Which groups count as "every group" for the flag?** Those with a rate on both sides, and there
+  has to be at least one. A group or a total that stays exactly level hasn't moved, so then there's
+  no flag.
+
+## Rules that must always hold
+1. Pooling gives me exactly the sum of my counts, in whatever order I pool them.
+2. Zero out of zero stays undefined. It's never passed off as 0%.
+3. Taking a subgroup away removes exactly its counts, and never leaves a count below zero.
+4. A reweighted rate depends on my groups' rates and on the standard, and not on my groups' sizes.
+5. The two parts of a difference add up exactly to the whole.
+6. A change of mix alone is never reported as a change within groups, nor the other way around.
+7. I'm told whenever every group moves one way and the total moves the other, and only then.
