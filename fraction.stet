@@ -1,0 +1,143 @@
+// Exact fractions of any size. Every rate and every part of a difference is one, so nothing is
+// rounded until a caller asks for a float or for decimal text.
+
+pub module
+
+import big { Integer }
+
+// A fraction in lowest terms with a positive denominator, so `==` compares values.
+pub type Fraction { pub readonly numerator: Integer, pub readonly denominator: Integer }
+  claim @denominator.value() > 0
+
+pub Fraction is Equal
+
+// Writes "-3/4", or just "2" for a whole number.
+pub Fraction is Shown {
+  fn text(self) -> Text {
+    if @denominator.to_int() == 1 { "{@numerator}" } else { "{@numerator}/{@denominator}" }
+  }
+}
+
+// Returns numerator / denominator, or none if the denominator is 0.
+pub fn Fraction.of(numerator: Int, denominator: Int) -> Fraction? {
+  claim (result is none) == (denominator == 0)
+  claim if result is some(fraction) { fraction.is_ratio(numerator, denominator) }
+
+  if denominator == 0 { return none }
+  ratio(Integer.from_int(numerator), Integer.from_int(denominator))
+}
+
+pub fn Fraction.from_int(whole: Int) -> Fraction {
+  claim result.top() == whole and result.bottom() == 1
+
+  Fraction { numerator: Integer.from_int(whole), denominator: Integer.from_int(1) }
+}
+
+// Returns numerator / denominator, for numbers of any size.
+pub fn ratio(numerator: Integer, denominator: Integer) -> Fraction {
+  require not denominator.is_zero()
+  claim result.is_ratio(numerator.value(), denominator.value())
+
+  // The divisor has the denominator's sign, which leaves the denominator positive.
+  common = numerator.magnitude.gcd(denominator.magnitude)
+  divisor = Integer.from_sign_and_magnitude(denominator.negative, common)
+  Fraction {
+    numerator: exact_quotient(numerator, divisor),
+    denominator: exact_quotient(denominator, divisor),
+  }
+}
+
+// big's gcd is only tested, so the proofs here rest on this check that it does divide.
+fn exact_quotient(dividend: Integer, divisor: Integer) -> Integer {
+  claim divisor.value() != 0 and result.value() * divisor.value() == dividend.value()
+
+  division = dividend.div_rem_floor(divisor) else panic("a common divisor isn't zero")
+  if not division.remainder.is_zero() { panic("a common divisor leaves no remainder") }
+  division.quotient
+}
+
+pub fn Fraction.add(self, other: Fraction) -> Fraction {
+  claim result.is_sum_of(self, other)
+
+  numerator = @numerator.mul(other.denominator).add(other.numerator.mul(@denominator))
+  ratio(numerator, @denominator.mul(other.denominator))
+}
+
+pub fn Fraction.sub(self, other: Fraction) -> Fraction {
+  claim result.is_ratio(
+    @top() * other.bottom() - other.top() * @bottom(),
+    @bottom() * other.bottom(),
+  )
+
+  @add(other.neg())
+}
+
+pub fn Fraction.mul(self, other: Fraction) -> Fraction {
+  claim result.is_ratio(@top() * other.top(), @bottom() * other.bottom())
+
+  ratio(@numerator.mul(other.numerator), @denominator.mul(other.denominator))
+}
+
+// Returns the quotient, or none if the divisor is 0.
+pub fn Fraction.div(self, divisor: Fraction) -> Fraction? {
+  claim (result is none) == (divisor.top() == 0)
+  claim if result is some(quotient) {
+    quotient.is_ratio(@top() * divisor.bottom(), @bottom() * divisor.top())
+  }
+
+  if divisor.numerator.is_zero() { return none }
+  ratio(@numerator.mul(divisor.denominator), @denominator.mul(divisor.numerator))
+}
+
+pub fn Fraction.neg(self) -> Fraction {
+  claim result.top() == -@top() and result.bottom() == @bottom()
+
+  Fraction { numerator: @numerator.neg(), denominator: @denominator }
+}
+
+// Returns -1, 0 or 1, as the fraction is negative, zero or positive.
+pub fn Fraction.sign(self) -> Int {
+  claim result == if @top() < 0 { -1 } else if @top() == 0 { 0 } else { 1 }
+
+  @numerator.sign()
+}
+
+// Returns -1, 0 or 1, as this fraction is less than, equal to or greater than the other.
+pub fn Fraction.compare(self, other: Fraction) -> Int {
+  @numerator.mul(other.denominator).compare(other.numerator.mul(@denominator))
+}
+
+// Returns the nearest float. That's an infinity if the fraction is beyond every finite one, which
+// no rate or difference is.
+pub fn Fraction.to_float(self) -> F64 {
+  @numerator.divide_to_float(@denominator) else (F64(@sign()) * F64.infinity())
+}
+
+// Writes a decimal with this many places, such as "-0.125". What rounds to zero has no sign.
+pub fn Fraction.to_fixed(self, places: Size, rounding: Round = :half_up) -> Text {
+  scaled = @numerator.mul(Integer.from_int(10).pow(places))
+  units = scaled.div_rounded(@denominator, rounding) else panic("a denominator isn't zero")
+  var digits = units.magnitude.decimal().pad_start(places + 1, '0')
+  if places > 0 { digits.insert(digits.size - places, ".") }
+  if units.negative { "-{digits}" } else { digits }
+}
+
+// Writes a percentage with this many places, such as "12.5%".
+pub fn Fraction.to_percent(self, places: Size, rounding: Round = :half_up) -> Text {
+  "{@mul(Fraction.from_int(100)).to_fixed(places, rounding)}%"
+}
+
+// Claims have only whole numbers, so they compare fractions by cross-multiplying.
+
+pub spec fn Fraction.top(self) -> Int { @numerator.value() }
+pub spec fn Fraction.bottom(self) -> Int { @denominator.value() }
+
+// Whether the fraction is exactly top / bottom.
+pub spec fn Fraction.is_ratio(self, top: Int, bottom: Int) -> Bool {
+  bottom != 0 and @top() * bottom == top * @bottom()
+}
+
+// Whether the fraction is exactly a + b.
+pub spec fn Fraction.is_sum_of(self, a: Fraction, b: Fraction) -> Bool {
+  @is_ratio(a.top() * b.bottom() + b.top() * a.bottom(), a.bottom() * b.bottom())
+}

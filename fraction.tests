@@ -1,0 +1,53 @@
+import ./helpers { over }
+
+type NonZero = Int where it != 0
+
+test "a fraction is kept in lowest terms, with its sign on top" {
+  expect "{over(6, -8)}" == "-3/4"
+  expect "{over(-6, -3)}" == "2"
+  expect "{over(0, -5)}" == "0"
+  expect "{over(Int.min_value(), -1)}" == "9223372036854775808"
+  expect over(2, 4) == over(-3, -6)
+}
+
+test "nothing can be divided by zero" {
+  expect Fraction.of(each(0, 1), 0) is none
+  expect over(1, 2).div(over(0, 1)) is none
+}
+
+test "arithmetic is exact" {
+  expect over(1, 10).add(over(2, 10)) == over(3, 10)
+  expect over(1, 6).sub(over(1, 2)) == over(-1, 3)
+  expect over(2, 3).mul(over(-9, 4)) == over(-3, 2)
+  expect over(2, 3).div(over(-4, 9)) == over(-3, 2)
+}
+
+test "each operation undoes its opposite" (a: Int, b: NonZero, c: NonZero, d: NonZero) {
+  x = over(a, b)
+  y = over(c, d)
+  expect x.add(y).sub(y) == x
+  expect x.mul(y).div(y) == x
+  expect x.compare(y) == x.sub(y).sign()
+}
+
+test "fractions that round to the same float are still told apart" {
+  almost_one = over(Int.max_value() - 1, Int.max_value())
+  expect almost_one.to_float() == 1.0
+  expect almost_one.compare(over(1, 1)) == -1
+}
+
+test "a fraction beyond every float becomes an infinity" {
+  expect ratio(Integer.from_int(10).pow(400), Integer.from_int(-1)).to_float() == -F64.infinity()
+}
+
+test "decimal text is rounded once, from the exact value" {
+  expect over(1, 8).to_fixed(2) == "0.13"
+  expect over(-1, 8).to_fixed(2) == "-0.13"
+  expect over(1, 8).to_fixed(2, :half_even) == "0.12"
+  expect over(5, 2).to_fixed(0) == "3"
+  expect over(9999, 1000).to_fixed(2) == "10.00"
+  expect over(-1, 1000).to_fixed(2) == "0.00"
+  expect over(2, 3).to_fixed(22) == "0.6666666666666666666667"
+  expect over(1, 8).to_percent(1) == "12.5%"
+  expect over(-2, 3).to_percent(0, :down) == "-66%"
+}
