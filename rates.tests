@@ -1,0 +1,44 @@
+import ./helpers { over }
+
+type Returns = Rate<Text>
+
+test "the overall rate comes from the counts, and isn't the average of the groups' rates" {
+  rate = Returns.of([("shoes", 1, 2), ("books", 9, 98)])
+  expect rate.value() == over(1, 10)
+  expect rate.counts("shoes").value() == over(1, 2)
+  expect "{rate.total}" == "10 out of 100"
+}
+
+test "rows of one group are pooled, and groups stay in the order they came" {
+  rate = Returns.of([("shoes", 1, 2), ("books", 0, 5), ("shoes", 2, 4)])
+  expect rate.counts("shoes") == Counts { numerator: 3, denominator: 6 }
+  expect rate.groups.keys() == ["shoes", "books"]
+}
+
+test "zero out of zero is undefined, and zero out of five is zero" {
+  expect Returns.new().value() is none
+  expect Returns.of([("shoes", 0, 0)]) == Returns.new()
+
+  rate = Returns.of([("shoes", 0, 0), ("books", 0, 5)])
+  expect rate.counts(each("shoes", "hats")).value() is none
+  expect rate.value() == over(0, 1)
+}
+
+test "a return can be counted before its order" {
+  var rate = Returns.of([("shoes", 3, 0)])
+  expect rate.value() is none
+  rate.add("shoes", 0, 2)
+  expect rate.value() == over(3, 2)
+}
+
+test "counts that are refused change nothing" {
+  most = Int.max_value()
+  full = Returns.of([("shoes", most, most)])
+  var rate = copy full
+  group: Text = each("shoes", "books")
+  expect rate.add(group, -1, 0) fails :negative
+  expect rate.add(group, 0, -1) fails :negative
+  expect rate.add(group, 1, 0) fails :too_large
+  expect rate.add(group, 0, 1) fails :too_large
+  expect rate == full
+}
