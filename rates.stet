@@ -47,6 +47,16 @@ pub fn Rate.new() -> Rate<Group> {
 
 // Makes a rate from rows of (group, numerator, denominator). Rows of the same group are pooled.
 pub fn Rate.of(rows: [(Group, Int, Int)]) -> Rate<Group> fails CountError {
+  claim fails
+    == (rows.any(row => row.1 < 0 or row.2 < 0)
+      or max(rows.sum(row => row.1), rows.sum(row => row.2)) > Int.max_value())
+  claim if succeeds {
+    every key: Group {
+      result.counts(key).numerator == rows.sum(row => if row.0 == key { row.1 } else { 0 })
+        and result.counts(key).denominator == rows.sum(row => if row.0 == key { row.2 } else { 0 })
+    }
+  }
+
   var rate = Rate<Group>.new()
   for (group, numerator, denominator) in rows { rate.add(group, numerator, denominator) }
   rate
@@ -74,8 +84,59 @@ pub fn Rate.add(edit self, group: Group, numerator: Int, denominator: Int) fails
   @groups.set(group, pooled)
 }
 
+// Pools two rates, by adding up their counts group by group.
+pub fn Rate.plus(take self, other: Rate<Group>) -> Rate<Group> fails CountError {
+  claim fails == (old @total).overflows_with(other.total)
+  claim if succeeds { result.is_pool_of(old self, other) }
+
+  var pooled = self
+  for group, counts in other.groups {
+    spec done = other.groups.values()[..other.groups.size - _rest.size()]
+
+    invariant pooled.total.numerator == old @total.numerator + done.sum(each => each.numerator)
+    invariant pooled.total.denominator
+      == old @total.denominator + done.sum(each => each.denominator)
+    invariant every key: Group {
+      pooled.counts(key).is_sum_of(
+        (old self).counts(key),
+        if _rest.has(key) { counting.zero } else { other.counts(key) },
+      )
+    }
+
+    pooled.add(group, counts.numerator, counts.denominator)
+  }
+
+  pooled
+}
+
+// Pools any number of rates. Neither the counts nor whether they fit depends on the order.
+pub fn pool<Group: Key + Copy + Owned>(rates: [Rate<Group>]) -> Rate<Group> fails CountError {
+  spec numerator = rates.sum(rate => rate.total.numerator)
+  spec denominator = rates.sum(rate => rate.total.denominator)
+
+  claim fails == (max(numerator, denominator) > Int.max_value())
+  claim if succeeds {
+    result.total.numerator == numerator and result.total.denominator == denominator
+  }
+
+  claim if succeeds {
+    every group: Group {
+      result.counts(group).numerator == rates.sum(rate => rate.counts(group).numerator)
+        and result.counts(group).denominator == rates.sum(rate => rate.counts(group).denominator)
+    }
+  }
+
+  var pooled = Rate<Group>.new()
+  for rate in rates { pooled = pooled.plus(rate) }
+  pooled
+}
+
 // Returns a group's counts, which are 0 out of 0 if it was never counted.
-pub fn Rate.counts(self, group: Group) -> Counts { @groups.get(group) else counting.zero }
+pub fn Rate.counts(self, group: Group) -> Counts {
+  claim if @groups.has(group) { result == @groups[group] } else { result.is_zero() }
+
+  @groups.get(group) else counting.zero
+}
 
 // Returns the exact rate over all groups, or none if the total denominator is 0.
 pub fn Rate.value(self) -> Fraction? {
@@ -83,4 +144,10 @@ pub fn Rate.value(self) -> Fraction? {
   claim if result is some(value) { value.is_ratio(@total.numerator, @total.denominator) }
 
   @total.value()
+}
+
+// Whether this rate's counts are exactly those of a and b together.
+pub spec fn Rate.is_pool_of(self, a: Rate<Group>, b: Rate<Group>) -> Bool {
+  @total.is_sum_of(a.total, b.total)
+    and every group: Group { @counts(group).is_sum_of(a.counts(group), b.counts(group)) }
 }

@@ -42,3 +42,24 @@ test "counts that are refused change nothing" {
   expect rate.add(group, 0, 1) fails :too_large
   expect rate == full
 }
+
+test "pooling adds the counts of each group" {
+  north = Returns.of([("shoes", 1, 2), ("books", 1, 10)])
+  south = Returns.of([("hats", 0, 8), ("shoes", 8, 80)])
+  both = Returns.of([("shoes", 9, 82), ("books", 1, 10), ("hats", 0, 8)])
+  expect north.plus(south) == both
+  expect pool([south, Returns.new(), north]) == both
+}
+
+test "a pool of nothing is undefined" {
+  expect pool(List<Returns>()).value() is none
+  expect Returns.new().plus(Returns.new()).value() is none
+}
+
+test "a pool is exact up to the largest Int, and refused beyond it" {
+  large = Returns.of([("shoes", 0, Int.max_value() - 1)])
+  one = Returns.of([("books", 1, 1)])
+  expect pool([large, one]).value() == over(1, Int.max_value())
+  expect pool([large, one, one]) fails :too_large
+  expect pool([one, one, large]) fails :too_large
+}
