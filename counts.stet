@@ -40,6 +40,22 @@ pub fn Counts.plus(self, other: Counts) -> Counts? {
   }
 }
 
+// Subtracts numerator from numerator and denominator from denominator, or returns none if either
+// would go below 0.
+pub fn Counts.minus(self, other: Counts) -> Counts? {
+  claim (result is not none) == @covers(other)
+  claim if result is some(rest) { @is_sum_of(rest, other) }
+
+  Counts {
+    numerator: try Count.of(@numerator - other.numerator),
+    denominator: try Count.of(@denominator - other.denominator),
+  }
+}
+
+pub spec fn Counts.covers(self, other: Counts) -> Bool {
+  other.numerator <= @numerator and other.denominator <= @denominator
+}
+
 pub spec fn Counts.is_sum_of(self, a: Counts, b: Counts) -> Bool {
   @numerator == a.numerator + b.numerator and @denominator == a.denominator + b.denominator
 }

@@ -38,6 +38,13 @@ pub CountError is Shown {
   }
 }
 
+// The subgroup has more in this group than the rate that it was to be taken from.
+pub data NotASubgroup<Group: Owned> { group: Group }
+
+pub NotASubgroup<Group: Owned + Shown> is Shown {
+  fn text(self) -> Text { "the subgroup counts more in {@group} than the whole does" }
+}
+
 // Returns a rate in which nothing has been counted yet.
 pub fn Rate.new() -> Rate<Group> {
   claim result.groups.is_empty() and result.total.is_zero()
@@ -129,6 +136,69 @@ pub fn pool<Group: Key + Copy + Owned>(rates: [Rate<Group>]) -> Rate<Group> fail
   var pooled = Rate<Group>.new()
   for rate in rates { pooled = pooled.plus(rate) }
   pooled
+}
+
+// Takes a subgroup's counts away, group by group, as in "all customers but the members". This
+// undoes `plus`.
+pub fn Rate.minus(self, subgroup: Rate<Group>) -> Rate<Group> fails NotASubgroup<Group> {
+  claim succeeds == every group, counts in subgroup.groups { @counts(group).covers(counts) }
+  claim if succeeds {
+    every group: Group {
+      @counts(group).is_sum_of(result.counts(group), subgroup.counts(group))
+    }
+  }
+
+  for group, counts in subgroup.groups {
+    if @counts(group).minus(counts) is none { fail NotASubgroup { group } }
+  }
+
+  var rest = Rate<Group>.new()
+  for group, counts in @groups {
+    left = counts.minus(subgroup.counts(group)) else panic("the subgroup was checked above")
+    rest.add_share(group, left)
+  }
+
+  rest
+}
+
+// Keeps only the groups that pass a test.
+pub fn Rate.filter(self, keep: pure fn(Group) -> Bool) -> Rate<Group> {
+  claim every group: Group {
+    result.counts(group) == if keep(group) { @counts(group) } else { counting.zero }
+  }
+
+  var kept = Rate<Group>.new()
+  for group, counts in @groups {
+    if keep(group) { kept.add_share(group, counts) }
+  }
+
+  kept
+}
+
+// Leaves one whole group out.
+pub fn Rate.without(self, left_out: Group) -> Rate<Group> {
+  claim result.counts(left_out).is_zero()
+  claim every other: Group { other == left_out or result.counts(other) == @counts(other) }
+
+  @filter(group => group != left_out)
+}
+
+// Pools groups into coarser ones, such as (region, product) into region.
+pub fn Rate.regroup<Group: Key + Copy + Owned, Coarser: Key + Copy + Owned>(
+  self,
+  coarser: fn(Group) -> Coarser,
+) -> Rate<Coarser> {
+  var regrouped = Rate<Coarser>.new()
+  for group, counts in @groups { regrouped.add_share(coarser(group), counts) }
+  regrouped
+}
+
+// Adds counts to a rate that's being built from parts of one other rate, so they can't be too
+// large.
+fn Rate.add_share(edit self, group: Group, counts: Counts) {
+  @add(group, counts.numerator, counts.denominator) catch _ {
+    panic("a rate's parts fit, since its total does")
+  }
 }
 
 // Returns a group's counts, which are 0 out of 0 if it was never counted.

@@ -63,3 +63,38 @@ test "a pool is exact up to the largest Int, and refused beyond it" {
   expect pool([large, one, one]) fails :too_large
   expect pool([one, one, large]) fails :too_large
 }
+
+test "taking a subgroup away leaves everyone else" {
+  everyone = Returns.of([("shoes", 9, 40), ("hats", 1, 5), ("books", 3, 55)])
+  members = Returns.of([("hats", 1, 5), ("shoes", 2, 10)])
+  others = everyone.minus(members)
+  expect others == Returns.of([("shoes", 7, 30), ("books", 3, 55)])
+  expect others.groups.keys() == ["shoes", "books"]
+  expect others.plus(members) == everyone
+  expect everyone.minus(everyone).value() is none
+}
+
+test "a subgroup has to fit in each group, and not just in the total" {
+  everyone = Returns.of([("shoes", 2, 10), ("books", 50, 500)])
+  expect everyone.minus(Returns.of([("shoes", 3, 10)])) fails NotASubgroup { group: "shoes" }
+  expect everyone.minus(Returns.of([("shoes", 2, 11)])) fails NotASubgroup { group: "shoes" }
+  expect everyone.minus(Returns.of([("hats", 0, 1)])) fails NotASubgroup { group: "hats" }
+}
+
+test "whole groups can be left out" {
+  rate = Returns.of([("shoes", 9, 40), ("hats", 1, 5), ("books", 3, 55)])
+  expect rate.without("shoes").value() == over(4, 60)
+  expect rate.without("toys") == rate
+  expect rate.filter(product => product.size == 5) == rate.without("hats")
+}
+
+type Region = north | south
+
+test "groups can be pooled into coarser ones" {
+  rate = Rate<(Region, Int)>.of([
+    ((:north, 2025), 1, 2),
+    ((:south, 2025), 3, 4),
+    ((:north, 2026), 5, 60),
+  ])
+  expect rate.regroup(((region, _)) => region) == Rate<Region>.of([(:north, 6, 62), (:south, 3, 4)])
+}
