@@ -63,6 +63,17 @@ pub fn Fraction.add(self, other: Fraction) -> Fraction {
   ratio(numerator, @denominator.mul(other.denominator))
 }
 
+// Adds up any number of fractions. A total's denominator grows with each new term, so this adds by
+// halves, which keeps most of the work on short numbers.
+pub fn sum(terms: [Fraction]) -> Fraction {
+  decreases terms.size
+
+  if terms.is_empty() { return Fraction.from_int(0) }
+  if terms is [only] { return only }
+  half = terms.size / 2
+  sum(terms[..half]).add(sum(terms[half..]))
+}
+
 pub fn Fraction.sub(self, other: Fraction) -> Fraction {
   claim result.is_ratio(
     @top() * other.bottom() - other.top() * @bottom(),

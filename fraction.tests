@@ -51,3 +51,9 @@ test "decimal text is rounded once, from the exact value" {
   expect over(1, 8).to_percent(1) == "12.5%"
   expect over(-2, 3).to_percent(0, :down) == "-66%"
 }
+
+test "a long sum is exact" {
+  // Each term is 1/k - 1/(k + 1), so all but the ends cancel.
+  n = each(0, 1, 2, 3, 100)
+  expect sum(List.filled_by(n, i => over(1, (i + 1) * (i + 2)))) == over(n, n + 1)
+}

@@ -3,6 +3,9 @@
 
 pub module
 
+part reweighting
+
+import big { Integer }
 import ./counts as counting
 import ./fraction
 

@@ -1,0 +1,63 @@
+// Direct standardization: what a rate would be if its groups had a standard population's sizes.
+
+part of rates
+
+// Why a rate couldn't be reweighted. Carrying on would mean making up a group's rate, or dropping
+// a group without being asked to.
+pub type ReweightError<Group: Owned> =
+  | negative_size(Group)
+  | no_rate(Group)
+  | not_in_standard(Group)
+  | empty_standard
+
+pub ReweightError<Group: Owned + Shown> is Shown {
+  fn text(self) -> Text {
+    match self {
+      :negative_size(group) => "the standard gives {group} a negative size"
+      :no_rate(group) => "the standard includes {group}, whose rate is undefined"
+      :not_in_standard(group) => "the standard has no size for {group} (0 would leave it out)"
+      :empty_standard => "the standard's sizes add up to 0"
+    }
+  }
+}
+
+// Returns each group's denominator, for use as a standard population.
+pub fn Rate.sizes(self) -> Map<Group, Int> {
+  claim every group: Group { result.get(group) == @groups.get(group)?.denominator }
+
+  var sizes = Map<Group, Int>()
+  for group, counts in @groups { sizes.set(group, counts.denominator) }
+  sizes
+}
+
+// Returns the average of the groups' rates, weighted by their sizes in the standard. Only the
+// proportions of those sizes matter, and a size of 0 leaves a group out.
+//
+// The result is a number and not a Rate, since nobody counted it, and so it mustn't be pooled.
+pub fn Rate.reweighted(self, standard: Map<Group, Int>) -> Fraction fails ReweightError<Group> {
+  claim succeeds == @fits_standard(standard)
+
+  for group, _ in @groups {
+    if not standard.has(group) { fail :not_in_standard(group) }
+  }
+
+  var expected = List<Fraction>(), population = Integer.from_int(0)
+  for group, size in standard {
+    if size < 0 { fail :negative_size(group) }
+    if size == 0 { continue }
+    rate = @counts(group).value() else fail :no_rate(group)
+    expected.push(rate.mul(Fraction.from_int(size)))
+    population = population.add_int(size)
+  }
+
+  if population.is_zero() { fail :empty_standard }
+  total = fraction.sum(expected)
+  fraction.ratio(total.numerator, total.denominator.mul(population))
+}
+
+// Whether the standard has a size for every group, has someone in it, and only needs known rates.
+pub spec fn Rate.fits_standard(self, standard: Map<Group, Int>) -> Bool {
+  (every group, _ in @groups { standard.has(group) })
+    and (any _, size in standard { size > 0 })
+    and every group, size in standard { size == 0 or (size > 0 and @counts(group).denominator > 0) }
+}

@@ -1,0 +1,42 @@
+import ./helpers { over }
+
+type Age = young | elderly
+
+test "a reweighted rate averages the groups' rates by the standard's sizes" {
+  town = Rate<Age>.of([(:young, 1, 100), (:elderly, 90, 900)])
+  expect town.reweighted(Map.of_pairs([(:young, 3), (:elderly, 1)])) == over(13, 400)
+  expect town.reweighted(town.sizes()) == town.value()
+}
+
+test "two towns that only differ in their mix are equal once they're reweighted" {
+  retirees = Rate<Age>.of([(:young, 1, 100), (:elderly, 90, 900)])
+  students = Rate<Age>.of([(:young, 9, 900), (:elderly, 1, 10)])
+  standard = retirees.plus(students).sizes()
+  expect retirees.value() != students.value()
+  expect retirees.reweighted(standard) == students.reweighted(standard)
+}
+
+test "a standard may add up to more than an Int can hold" {
+  town = Rate<Age>.of([(:young, 1, 2), (:elderly, 1, 4)])
+  most = Int.max_value()
+  expect town.reweighted(Map.of_pairs([(:young, most), (:elderly, most)])) == over(3, 8)
+}
+
+test "an undefined rate isn't taken for zero" {
+  town = Rate<Age>.of([(:young, 1, 100), (:elderly, each(0, 3), 0)])
+  expect town.reweighted(Map.of_pairs([(:young, 3), (:elderly, 1)])) fails :no_rate(:elderly)
+  expect town.reweighted(Map.of_pairs([(:young, 3), (:elderly, 0)])) == over(1, 100)
+}
+
+test "a group is only left out if the standard says so" {
+  town = Rate<Age>.of([(:young, 1, 100), (:elderly, 90, 900)])
+  expect town.reweighted(Map.of_pairs([(:young, 3)])) fails :not_in_standard(:elderly)
+  expect town.reweighted(Map.of_pairs([(:young, 3), (:elderly, 0)])) == over(1, 100)
+}
+
+test "a standard has to be a population" {
+  town = Rate<Age>.of([(:young, 1, 100)])
+  expect town.reweighted(Map.of_pairs([(:young, -1)])) fails :negative_size(:young)
+  expect town.reweighted(Map.of_pairs([(:young, 0)])) fails :empty_standard
+  expect Rate<Age>.new().reweighted(Map()) fails :empty_standard
+}
