@@ -3,11 +3,12 @@
 
 pub module
 
-part reweighting
+part reweighting, comparing
 
 import big { Integer }
 import ./counts as counting
 import ./fraction
+import ./split { Parts, Sides }
 
 pub type Count = counting.Count
 

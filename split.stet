@@ -6,7 +6,7 @@
 //     within = (the change in rate)  * (the mean of the two shares)
 //     mix    = (the change in share) * (the mean of the two rates)
 
-import big { Integer }
+import big { Integer, multiply_both_sides }
 import ./counts { Counts }
 import ./fraction { Fraction }
 
@@ -18,20 +18,15 @@ pub data Parts { within: Fraction, mix: Fraction }
 // Returns one group's parts of the difference.
 pub fn group_parts(group: Sides, total: Sides) -> Parts {
   require total.has_both_rates(), group.can_be_split()
-  claim result.add_up_to(group.effect_on(total), total.scale())
-  claim if group.keeps_rate() { result.within.top() == 0 }
-  claim if group.keeps_share_of(total) { result.mix.top() == 0 }
-
-  scale = product(total.before.denominator, total.after.denominator)
+  claim result.explain(group, total)
 
   // A group that appears or vanishes has no change in rate, so all of its effect is from its size.
   if not group.has_both_rates() {
-    gained = product(group.after.numerator, total.before.denominator)
-    lost = product(group.before.numerator, total.after.denominator)
-    return Parts { within: Fraction.from_int(0), mix: fraction.ratio(gained.sub(lost), scale) }
+    return Parts { within: Fraction.from_int(0), mix: effect(group, total) }
   }
 
   // These are the numerators of the shares over `scale`, and of the rates over `group_scale`.
+  scale = product(total.before.denominator, total.after.denominator)
   group_scale = product(group.before.denominator, group.after.denominator)
   share_before = product(group.before.denominator, total.after.denominator)
   share_after = product(group.after.denominator, total.before.denominator)
@@ -41,7 +36,27 @@ pub fn group_parts(group: Sides, total: Sides) -> Parts {
   within = rate_after.sub(rate_before).mul(share_after.add(share_before))
   mix = share_after.sub(share_before).mul(rate_after.add(rate_before))
   denominator = scale.mul(group_scale).mul_int(2)
+  prove (within.value() + mix.value()) * total.scale()
+    == group.effect_on(total) * denominator.value()
+  prove if group.keeps_rate() { within.value() == 0 }
+  prove if group.keeps_share_of(total) { mix.value() == 0 }
   Parts { within: fraction.ratio(within, denominator), mix: fraction.ratio(mix, denominator) }
+}
+
+// Returns how far a group moves the total rate. The total's own effect is the whole difference.
+pub fn effect(group: Sides, total: Sides) -> Fraction {
+  require total.has_both_rates()
+  claim result.is_ratio(group.effect_on(total), total.scale())
+
+  gained = product(group.after.numerator, total.before.denominator)
+  lost = product(group.before.numerator, total.after.denominator)
+  fraction.ratio(gained.sub(lost), product(total.before.denominator, total.after.denominator))
+}
+
+pub fn Parts.add(self, other: Parts) -> Parts {
+  claim result.within.is_sum_of(@within, other.within) and result.mix.is_sum_of(@mix, other.mix)
+
+  Parts { within: @within.add(other.within), mix: @mix.add(other.mix) }
 }
 
 pub fn Sides.has_both_rates(self) -> Bool { @before.denominator > 0 and @after.denominator > 0 }
@@ -75,8 +90,60 @@ pub spec fn Sides.keeps_share_of(self, total: Sides) -> Bool {
   @after.denominator * total.before.denominator == @before.denominator * total.after.denominator
 }
 
+// The numerator and the denominator of within + mix.
+spec fn Parts.top(self) -> Int {
+  @within.top() * @mix.bottom() + @mix.top() * @within.bottom()
+}
+
+spec fn Parts.bottom(self) -> Int { @within.bottom() * @mix.bottom() }
+
 // Whether within + mix is exactly top / bottom.
 pub spec fn Parts.add_up_to(self, top: Int, bottom: Int) -> Bool {
-  (@within.top() * @mix.bottom() + @mix.top() * @within.bottom()) * bottom
-    == top * @within.bottom() * @mix.bottom()
+  @top() * bottom == top * @bottom()
+}
+
+// Whether the parts add up to the group's effect, and each is 0 if its kind of change is absent.
+pub spec fn Parts.explain(self, group: Sides, total: Sides) -> Bool {
+  @add_up_to(group.effect_on(total), total.scale())
+    and (if group.keeps_rate() { @within.top() == 0 })
+    and (if group.keeps_share_of(total) { @mix.top() == 0 })
+}
+
+// Adding parts to parts adds their wholes. The steps multiply each given equation up to one common
+// denominator, and then cancel it.
+pub proof fn wholes_add(sum: Parts, a: Parts, b: Parts, a_top: Int, b_top: Int, bottom: Int) {
+  require sum.within.is_sum_of(a.within, b.within), sum.mix.is_sum_of(a.mix, b.mix)
+  require a.add_up_to(a_top, bottom), b.add_up_to(b_top, bottom)
+  claim sum.add_up_to(a_top + b_top, bottom)
+
+  withins = a.within.bottom() * b.within.bottom()
+  mixes = a.mix.bottom() * b.mix.bottom()
+  multiply_both_sides(
+    sum.mix.bottom() * mixes * bottom,
+    sum.within.top() * withins,
+    (a.within.top() * b.within.bottom() + b.within.top() * a.within.bottom()) * sum.within.bottom(),
+  )
+  multiply_both_sides(
+    sum.within.bottom() * withins * bottom,
+    sum.mix.top() * mixes,
+    (a.mix.top() * b.mix.bottom() + b.mix.top() * a.mix.bottom()) * sum.mix.bottom(),
+  )
+  multiply_both_sides(sum.bottom() * b.bottom(), a.top() * bottom, a_top * a.bottom())
+  multiply_both_sides(sum.bottom() * a.bottom(), b.top() * bottom, b_top * b.bottom())
+  cancel(a.bottom() * b.bottom(), sum.top() * bottom, (a_top + b_top) * sum.bottom())
+}
+
+// If the parts and the whole both come to top / bottom, the whole is the sum of the parts.
+pub proof fn parts_make_the_whole(whole: Fraction, parts: Parts, top: Int, bottom: Int) {
+  require whole.is_ratio(top, bottom), parts.add_up_to(top, bottom)
+  claim whole.is_sum_of(parts.within, parts.mix)
+
+  multiply_both_sides(parts.bottom(), whole.top() * bottom, top * whole.bottom())
+  multiply_both_sides(whole.bottom(), parts.top() * bottom, top * parts.bottom())
+  cancel(bottom, whole.top() * parts.bottom(), parts.top() * whole.bottom())
+}
+
+proof fn cancel(factor: Int, a: Int, b: Int) {
+  require factor != 0, factor * a == factor * b
+  claim a == b
 }

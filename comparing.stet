@@ -1,0 +1,219 @@
+// Comparing two rates: how much of their difference is real, and how much is a change in mix.
+
+part of rates
+
+// The difference between two rates, and its two parts.
+pub type Comparison<Group: Owned> {
+  pub readonly before: Fraction,
+  pub readonly after: Fraction,
+
+  // after - before.
+  pub readonly difference: Fraction,
+
+  // The part that comes from changes in the groups' own rates.
+  pub readonly within: Fraction,
+
+  // The part that comes from changes in the groups' relative sizes.
+  pub readonly mix: Fraction,
+
+  // The first rate's groups, and then those that only the second has.
+  pub readonly groups: List<GroupChange<Group>>,
+}
+  claim @difference.is_sum_of(@within, @mix)
+
+// One group's counts, and what it contributes to the comparison's `within` and `mix`.
+pub data GroupChange<Group: Owned> {
+  group: Group,
+  before: Counts,
+  after: Counts,
+  within: Fraction,
+  mix: Fraction,
+}
+
+// Why two rates couldn't be compared.
+pub type CompareError<Group: Owned> = undefined | no_denominator(Group)
+
+pub CompareError<Group: Owned + Shown> is Shown {
+  fn text(self) -> Text {
+    match self {
+      :undefined => "a rate whose total denominator is 0 is undefined, and can't be compared"
+      :no_denominator(group) => "{group} has a numerator, but its denominator is 0"
+    }
+  }
+}
+
+// Splits after - before into the part from changes within groups and the part from their sizes.
+pub fn compare<Group: Key + Copy + Owned>(
+  before: Rate<Group>,
+  after: Rate<Group>,
+) -> Comparison<Group> fails CompareError<Group> {
+  spec totals = Sides { before: before.total, after: after.total }
+
+  claim succeeds
+    == (totals.has_both_rates()
+      and every group: Group { sides_of(group, before, after).can_be_split() })
+  claim if succeeds {
+    result.difference.is_ratio(totals.effect_on(totals), totals.scale())
+  }
+
+  // Neither kind of change is mistaken for the other.
+  claim if succeeds and (every group: Group { sides_of(group, before, after).keeps_rate() }) {
+    result.within.top() == 0
+  }
+
+  claim if succeeds
+      and (every group: Group { sides_of(group, before, after).keeps_share_of(totals) }) {
+    result.mix.top() == 0
+  }
+
+  rate_before = before.value() else fail :undefined
+  rate_after = after.value() else fail :undefined
+  total = Sides { before: before.total, after: after.total }
+  pairs = pair_up(before, after)
+  groups = group_changes(pairs, total)
+  prove every i, change in groups { change.sides() == pairs.values()[i] }
+  prove every i, change in groups { change.sides() == sides_of(pairs.keys()[i], before, after) }
+  prove groups.map(change => change.sides()).sum(sides => sides.before.numerator)
+    == groups.sum(change => change.before.numerator)
+  prove groups.map(change => change.sides()).sum(sides => sides.after.numerator)
+    == groups.sum(change => change.after.numerator)
+  prove groups.sum(change => change.before.numerator) == before.total.numerator
+  prove groups.sum(change => change.after.numerator) == after.total.numerator
+  prove joint_effect(groups, total) == total.effect_on(total)
+
+  parts = add_up(groups, proof_only(total))
+  difference = split.effect(total, total)
+  proof split.parts_make_the_whole(difference, parts, total.effect_on(total), total.scale())
+  Comparison {
+    before: rate_before,
+    after: rate_after,
+    difference,
+    within: parts.within,
+    mix: parts.mix,
+    groups,
+  }
+}
+
+// Returns the counts on both sides, for each group that either side has.
+fn pair_up<Group: Key + Copy + Owned>(
+  before: Rate<Group>,
+  after: Rate<Group>,
+) -> Map<Group, Sides> {
+  claim every group: Group {
+    result.has(group) == (before.groups.has(group) or after.groups.has(group))
+  }
+
+  claim every group, sides in result { sides == sides_of(group, before, after) }
+  claim result.values().sum(sides => sides.before.numerator) == before.total.numerator
+  claim result.values().sum(sides => sides.after.numerator) == after.total.numerator
+
+  var pairs = Map<Group, Sides>()
+  for group, counts in before.groups {
+    spec done = before.groups.values()[..before.groups.size - _rest.size()]
+
+    invariant every key: Group {
+      pairs.has(key) == (before.groups.has(key) and not _rest.has(key))
+    }
+
+    invariant every key, sides in pairs {
+      sides.before == before.counts(key) and sides.after.is_zero()
+    }
+
+    invariant pairs.values().sum(sides => sides.before.numerator)
+      == done.sum(each => each.numerator)
+    invariant pairs.values().sum(sides => sides.after.numerator) == 0
+
+    pairs.set(group, Sides { before: counts, after: counting.zero })
+  }
+
+  for group, counts in after.groups {
+    spec done = after.groups.values()[..after.groups.size - _rest.size()]
+
+    invariant every key: Group {
+      pairs.has(key) == (before.groups.has(key) or (after.groups.has(key) and not _rest.has(key)))
+    }
+
+    invariant every key, sides in pairs {
+      sides.before == before.counts(key)
+        and sides.after == if _rest.has(key) { counting.zero } else { after.counts(key) }
+    }
+
+    invariant pairs.values().sum(sides => sides.before.numerator) == before.total.numerator
+    invariant pairs.values().sum(sides => sides.after.numerator) == done.sum(each => each.numerator)
+
+    pairs.set(group, Sides { before: before.counts(group), after: counts })
+  }
+
+  pairs
+}
+
+fn group_changes<Group: Key + Copy + Owned>(
+  pairs: Map<Group, Sides>,
+  total: Sides,
+) -> List<GroupChange<Group>> fails CompareError<Group> {
+  require total.has_both_rates()
+  claim succeeds == every _, sides in pairs { sides.can_be_split() }
+  claim if succeeds { result.map(change => change.sides()) == pairs.values() }
+  claim if succeeds {
+    every change in result { change.parts().explain(change.sides(), total) }
+  }
+
+  var changes = List<GroupChange<Group>>()
+  for group, sides in pairs {
+    if not sides.can_be_split() { fail :no_denominator(group) }
+    Parts { within, mix } = split.group_parts(sides, total)
+    changes.push(GroupChange { group, before: sides.before, after: sides.after, within, mix })
+  }
+
+  changes
+}
+
+// Adds up the groups' parts. Like `fraction.sum`, it goes by halves to keep the numbers short.
+fn add_up<Group: Owned>(changes: [GroupChange<Group>], total: ProofOnly<Sides>) -> Parts {
+  proved require every change in changes { change.parts().explain(change.sides(), total) }
+  claim result.add_up_to(joint_effect(changes, total), total.scale())
+  claim if changes.all(change => change.within.top() == 0) { result.within.top() == 0 }
+  claim if changes.all(change => change.mix.top() == 0) { result.mix.top() == 0 }
+  decreases changes.size
+
+  if changes.is_empty() {
+    return Parts { within: Fraction.from_int(0), mix: Fraction.from_int(0) }
+  }
+
+  if changes is [only] { return only.parts() }
+  half = changes.size / 2
+  front = add_up(changes[..half], total)
+  back = add_up(changes[half..], total)
+  sum = front.add(back)
+  proof {
+    front_effect = joint_effect(changes[..half], total)
+    back_effect = joint_effect(changes[half..], total)
+    effects_add(changes, half, total)
+    split.wholes_add(sum, front, back, front_effect, back_effect, total.scale())
+  }
+
+  sum
+}
+
+fn GroupChange.sides(self) -> Sides { Sides { before: @before, after: @after } }
+fn GroupChange.parts(self) -> Parts { Parts { within: @within, mix: @mix } }
+
+spec fn sides_of<Group: Key + Copy + Owned>(
+  group: Group,
+  before: Rate<Group>,
+  after: Rate<Group>,
+) -> Sides {
+  Sides { before: before.counts(group), after: after.counts(group) }
+}
+
+// How far these groups together move the total rate, as a numerator over the total's scale.
+spec fn joint_effect<Group: Owned>(changes: [GroupChange<Group>], total: Sides) -> Int {
+  changes.sum(change => change.after.numerator) * total.before.denominator
+    - changes.sum(change => change.before.numerator) * total.after.denominator
+}
+
+proof fn effects_add<Group: Owned>(changes: [GroupChange<Group>], at: Int, total: Sides) {
+  require 0 <= at <= changes.size
+  claim joint_effect(changes, total)
+    == joint_effect(changes[..at], total) + joint_effect(changes[at..], total)
+}
