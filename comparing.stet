@@ -16,6 +16,10 @@ pub type Comparison<Group: Owned> {
   // The part that comes from changes in the groups' relative sizes.
   pub readonly mix: Fraction,
 
+  // Whether every group moved one way and the total moved the other, which is Simpson's paradox.
+  // Only the groups that have a rate on both sides are asked.
+  pub readonly is_reversal: Bool,
+
   // The first rate's groups, and then those that only the second has.
   pub readonly groups: List<GroupChange<Group>>,
 }
@@ -66,6 +70,12 @@ pub fn compare<Group: Key + Copy + Owned>(
     result.mix.top() == 0
   }
 
+  // The flag is raised for every reversal, and for nothing else.
+  claim if succeeds {
+    result.is_reversal
+      == (falls_while_groups_rise(before, after) or falls_while_groups_rise(after, before))
+  }
+
   rate_before = before.value() else fail :undefined
   rate_after = after.value() else fail :undefined
   total = Sides { before: before.total, after: after.total }
@@ -90,8 +100,34 @@ pub fn compare<Group: Key + Copy + Owned>(
     difference,
     within: parts.within,
     mix: parts.mix,
+    is_reversal: hides_a_rise(before, after) or hides_a_rise(after, before),
     groups,
   }
+}
+
+// Whether a fall in the total hides a rise in every group.
+fn hides_a_rise<Group: Key + Copy + Owned>(from: Rate<Group>, to: Rate<Group>) -> Bool {
+  claim result == falls_while_groups_rise(from, to)
+
+  var has_rise = false
+  for group, counts in from.groups {
+    invariant has_rise == any key: Group {
+      not _rest.has(key) and from.counts(key).is_below(to.counts(key))
+    }
+
+    invariant every key: Group {
+      _rest.has(key)
+        or not sides_of(key, from, to).has_both_rates()
+        or from.counts(key).is_below(to.counts(key))
+    }
+
+    later = to.counts(group)
+    if counts.denominator == 0 or later.denominator == 0 { continue }
+    if not counts.is_lower_than(later) { return false }
+    has_rise = true
+  }
+
+  has_rise and to.total.is_lower_than(from.total)
 }
 
 // Returns the counts on both sides, for each group that either side has.
@@ -204,6 +240,20 @@ spec fn sides_of<Group: Key + Copy + Owned>(
   after: Rate<Group>,
 ) -> Sides {
   Sides { before: before.counts(group), after: after.counts(group) }
+}
+
+// Whether the total falls, though some group rises and so does every group that has both rates.
+spec fn falls_while_groups_rise<Group: Key + Copy + Owned>(
+  from: Rate<Group>,
+  to: Rate<Group>,
+) -> Bool {
+  to.total.is_below(from.total)
+    and (any group: Group { from.counts(group).is_below(to.counts(group)) })
+    and every group: Group {
+      from.counts(group).denominator == 0
+        or to.counts(group).denominator == 0
+        or from.counts(group).is_below(to.counts(group))
+    }
 }
 
 // How far these groups together move the total rate, as a numerator over the total's scale.

@@ -42,3 +42,44 @@ test "a group with returns but no orders is named, and not guessed at" {
   expect compare(known, stray) fails :no_denominator("hats")
   expect compare(stray, known) fails :no_denominator("hats")
 }
+
+// Charig and others (1986): successes out of treatments for kidney stones.
+fn open_surgery() -> Rate<Text> { Rate<Text>.of([("small", 81, 87), ("large", 192, 263)]) }
+fn keyhole() -> Rate<Text> { Rate<Text>.of([("small", 234, 270), ("large", 55, 80)]) }
+
+test "a treatment that's worse for every patient but better overall is flagged" {
+  change = compare(open_surgery(), keyhole())
+  expect change.is_reversal
+  expect change.difference == over(16, 350)
+  expect change.within.sign() == -1
+  expect compare(keyhole(), open_surgery()).is_reversal
+}
+
+test "a group that's on one side alone doesn't hide a reversal" {
+  var with_new_group = keyhole()
+  with_new_group.add("tiny", 1, 1)
+  expect compare(open_surgery(), with_new_group).is_reversal
+}
+
+// Compares with a = 10%, b = 50% and a total of 46%.
+fn is_flagged(after: [(Text, Int, Int)]) -> Bool {
+  compare(Rate<Text>.of([("a", 1, 10), ("b", 45, 90)]), Rate<Text>.of(after)).is_reversal
+}
+
+test is_flagged {
+  [("a", 18, 90), ("b", 6, 10)]  => true
+  [("a", 2, 10), ("b", 54, 90)]  => false  // The total rises too.
+  [("a", 18, 90), ("b", 4, 10)]  => false  // One group falls.
+  [("a", 18, 90), ("b", 5, 10)]  => false  // One group is level.
+  [("a", 9, 90), ("b", 5, 10)]   => false  // Both groups are level.
+  [("a", 16, 50), ("b", 30, 50)] => false  // The total is level.
+  [("a", 1, 10), ("b", 45, 90)]  => false  // Everything is level.
+  [("c", 1, 10)]                 => false  // No group is on both sides.
+}
+
+test "a reversal is seen even if it's too small for a float" {
+  n = 1_000_000_000_000_000_000
+  before = Rate<Text>.of([("a", n / 4, n), ("b", n, 2 * n)])
+  after = Rate<Text>.of([("a", n + 1, 4 * n), ("b", n + 1, 2 * n)])
+  expect compare(before, after).is_reversal
+}

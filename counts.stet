@@ -52,6 +52,14 @@ pub fn Counts.minus(self, other: Counts) -> Counts? {
   }
 }
 
+// Whether both rates are defined, and this one is the lower.
+pub fn Counts.is_lower_than(self, other: Counts) -> Bool {
+  claim result == @is_below(other)
+
+  if @denominator == 0 or other.denominator == 0 { return false }
+  i128(@numerator) * other.denominator < i128(other.numerator) * @denominator
+}
+
 pub spec fn Counts.covers(self, other: Counts) -> Bool {
   other.numerator <= @numerator and other.denominator <= @denominator
 }
@@ -62,4 +70,10 @@ pub spec fn Counts.is_sum_of(self, a: Counts, b: Counts) -> Bool {
 
 pub spec fn Counts.overflows_with(self, other: Counts) -> Bool {
   max(@numerator + other.numerator, @denominator + other.denominator) > Int.max_value()
+}
+
+pub spec fn Counts.is_below(self, other: Counts) -> Bool {
+  @denominator > 0
+    and other.denominator > 0
+    and @numerator * other.denominator < other.numerator * @denominator
 }
