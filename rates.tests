@@ -98,3 +98,11 @@ test "groups can be pooled into coarser ones" {
   ])
   expect rate.regroup(((region, _)) => region) == Rate<Region>.of([(:north, 6, 62), (:south, 3, 4)])
 }
+
+test "a refusal says what's wrong, and in which group" {
+  hats: Text = "hats"
+  expect "{CountError.negative}" == "a count can't be negative"
+  expect "{NotASubgroup { group: hats }}" == "the subgroup counts more in hats than the whole does"
+  expect "{ReweightError.no_rate(hats)}" == "the standard includes hats, whose rate is undefined"
+  expect "{CompareError.no_denominator(hats)}" == "hats has a numerator, but its denominator is 0"
+}

@@ -1,0 +1,34 @@
+// Times each operation on two random rates. The arguments are the number of groups, and the largest
+// denominator that a group may have.
+import random
+import rates { Rate }
+
+fn random_rate(seed: u64, groups: Int, largest: Int) -> Rate<Int> {
+  var rng = random.new(seed), rate = Rate<Int>.new()
+  for group in 0..groups {
+    denominator = 1 + rng.below(largest)
+    rate.add(group, rng.below(denominator), denominator)
+  }
+
+  rate
+}
+
+fn timed<E>(name: Str, work: fn() -> Text fails E) fails E {
+  start = Clock.monotonic()
+  answer = work()
+  Console.print("{name}: {answer}, in {Clock.monotonic() - start}")
+}
+
+fn main() -> u8 {
+  [groups, largest] = Env.args().filter_map(arg => arg.to_int()) else {
+    Log.line("usage: bench GROUPS LARGEST_DENOMINATOR")
+    return 2
+  }
+
+  before = random_rate(1, groups, largest)
+  after = random_rate(2, groups, largest)
+  timed("plus, then minus", () => "{before.plus(after).minus(before).total}")
+  timed("reweighted", () => after.reweighted(before.sizes()).to_fixed(9))
+  timed("compare", () => rates.compare(before, after).within.to_fixed(9))
+  0
+}
