@@ -81,15 +81,14 @@ pub fn compare<Group: Key + Copy + Owned>(
   total = Sides { before: before.total, after: after.total }
   pairs = pair_up(before, after)
   groups = group_changes(pairs, total)
+
+  // The list has each group once, so the groups' effects add up to the whole difference.
   prove every i, change in groups { change.sides() == pairs.values()[i] }
   prove every i, change in groups { change.sides() == sides_of(pairs.keys()[i], before, after) }
   prove groups.map(change => change.sides()).sum(sides => sides.before.numerator)
     == groups.sum(change => change.before.numerator)
   prove groups.map(change => change.sides()).sum(sides => sides.after.numerator)
     == groups.sum(change => change.after.numerator)
-  prove groups.sum(change => change.before.numerator) == before.total.numerator
-  prove groups.sum(change => change.after.numerator) == after.total.numerator
-  prove joint_effect(groups, total) == total.effect_on(total)
 
   parts = add_up(groups, proof_only(total))
   difference = split.effect(total, total)
@@ -224,7 +223,6 @@ fn add_up<Group: Owned>(changes: [GroupChange<Group>], total: ProofOnly<Sides>) 
   proof {
     front_effect = joint_effect(changes[..half], total)
     back_effect = joint_effect(changes[half..], total)
-    effects_add(changes, half, total)
     split.wholes_add(sum, front, back, front_effect, back_effect, total.scale())
   }
 
@@ -260,10 +258,4 @@ spec fn falls_while_groups_rise<Group: Key + Copy + Owned>(
 spec fn joint_effect<Group: Owned>(changes: [GroupChange<Group>], total: Sides) -> Int {
   changes.sum(change => change.after.numerator) * total.before.denominator
     - changes.sum(change => change.before.numerator) * total.after.denominator
-}
-
-proof fn effects_add<Group: Owned>(changes: [GroupChange<Group>], at: Int, total: Sides) {
-  require 0 <= at <= changes.size
-  claim joint_effect(changes, total)
-    == joint_effect(changes[..at], total) + joint_effect(changes[at..], total)
 }

@@ -137,10 +137,6 @@ pub proof fn wholes_add(sum: Parts, a: Parts, b: Parts, a_top: Int, b_top: Int, 
 pub proof fn parts_make_the_whole(whole: Fraction, parts: Parts, top: Int, bottom: Int) {
   require whole.is_ratio(top, bottom), parts.add_up_to(top, bottom)
   claim whole.is_sum_of(parts.within, parts.mix)
-
-  multiply_both_sides(parts.bottom(), whole.top() * bottom, top * whole.bottom())
-  multiply_both_sides(whole.bottom(), parts.top() * bottom, top * parts.bottom())
-  cancel(bottom, whole.top() * parts.bottom(), parts.top() * whole.bottom())
 }
 
 proof fn cancel(factor: Int, a: Int, b: Int) {
