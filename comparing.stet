@@ -57,7 +57,9 @@ pub fn compare<Group: Key + Copy + Owned>(
     == (totals.has_both_rates()
       and every group: Group { sides_of(group, before, after).can_be_split() })
   claim if succeeds {
-    result.difference.is_ratio(totals.effect_on(totals), totals.scale())
+    result.before.is_ratio(before.total.numerator, before.total.denominator)
+      and result.after.is_ratio(after.total.numerator, after.total.denominator)
+      and result.difference.is_ratio(totals.effect_on(totals), totals.scale())
   }
 
   // Neither kind of change is mistaken for the other.
