@@ -25,3 +25,11 @@ The spec leaves these open. Each has the answer that the package gives today.
 5. The two parts of a difference add up exactly to the whole.
 6. A change of mix alone is never reported as a change within groups, nor the other way around.
 7. I'm told whenever every group moves one way and the total moves the other, and only then.
+
+## Other rules
+- A group that's 0 out of 0 is the same as one that was never counted, and isn't listed.
+- Groups are listed in the order that they were first counted. `==` ignores that order.
+- An `add` that fails changes nothing.
+- Decimal text rounds halves away from zero unless the caller chooses another rounding, and what
+  rounds to zero has no minus sign. Each number is rounded by itself, so printed parts can miss the
+  printed whole by one in the last place.
