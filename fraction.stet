@@ -4,10 +4,12 @@
 pub module
 
 import big { Integer }
+import ./divisors { are_coprime, big_gcd_is_right }
 
 // A fraction in lowest terms with a positive denominator, so `==` compares values.
 pub type Fraction { pub readonly numerator: Integer, pub readonly denominator: Integer }
   claim @denominator.value() > 0
+  claim if big_gcd_is_right() { are_coprime(@numerator.value(), @denominator.value()) }
 
 pub Fraction is Equal
 
@@ -41,10 +43,19 @@ pub fn ratio(numerator: Integer, denominator: Integer) -> Fraction {
   // The divisor has the denominator's sign, which leaves the denominator positive.
   common = numerator.magnitude.gcd(denominator.magnitude)
   divisor = Integer.from_sign_and_magnitude(denominator.negative, common)
-  Fraction {
-    numerator: exact_quotient(numerator, divisor),
-    denominator: exact_quotient(denominator, divisor),
+  top = exact_quotient(numerator, divisor)
+  bottom = exact_quotient(denominator, divisor)
+  proof if big_gcd_is_right() {
+    divisors.quotients_are_coprime(
+      numerator.value(),
+      denominator.value(),
+      divisor.value(),
+      top.value(),
+      bottom.value(),
+    )
   }
+
+  Fraction { numerator: top, denominator: bottom }
 }
 
 // big's gcd is only tested, so the proofs here rest on this check that it does divide.
@@ -115,6 +126,10 @@ pub fn Fraction.sign(self) -> Int {
 
 // Returns -1, 0 or 1, as this fraction is less than, equal to or greater than the other.
 pub fn Fraction.compare(self, other: Fraction) -> Int {
+  spec excess = @top() * other.bottom() - other.top() * @bottom()
+
+  claim result == if excess < 0 { -1 } else if excess == 0 { 0 } else { 1 }
+
   @numerator.mul(other.denominator).compare(other.numerator.mul(@denominator))
 }
 
@@ -151,4 +166,25 @@ pub spec fn Fraction.is_ratio(self, top: Int, bottom: Int) -> Bool {
 // Whether the fraction is exactly a + b.
 pub spec fn Fraction.is_sum_of(self, a: Fraction, b: Fraction) -> Bool {
   @is_ratio(a.top() * b.bottom() + b.top() * a.bottom(), a.bottom() * b.bottom())
+}
+
+// Two fractions are `==` exactly when they're the same number.
+pub proof fn equals_by_value(a: Fraction, b: Fraction) {
+  require big_gcd_is_right()
+  claim (a == b) == a.is_ratio(b.top(), b.bottom())
+
+  a.numerator.equals_by_value(b.numerator)
+  a.denominator.equals_by_value(b.denominator)
+  if a.is_ratio(b.top(), b.bottom()) {
+    divisors.lowest_terms_are_unique(a.top(), a.bottom(), b.top(), b.bottom())
+  }
+}
+
+// There's only one fraction that's the sum of a and b.
+pub proof fn sums_are_equal(one: Fraction, other: Fraction, a: Fraction, b: Fraction) {
+  require one.is_sum_of(a, b), other.is_sum_of(a, b)
+  claim if big_gcd_is_right() { one == other }
+
+  divisors.cancel(a.bottom() * b.bottom(), one.top() * other.bottom(), other.top() * one.bottom())
+  if big_gcd_is_right() { equals_by_value(one, other) }
 }

@@ -10,6 +10,11 @@ test "a fraction is kept in lowest terms, with its sign on top" {
   expect over(2, 4) == over(-3, -6)
 }
 
+test "a common factor of any size makes no difference to ==" (a: Int, b: NonZero, base: NonZero) {
+  common = Integer.from_int(base).pow(each(1, 2, 9))
+  expect ratio(common.mul_int(a), common.mul_int(b)) == over(a, b)
+}
+
 test "nothing can be divided by zero" {
   expect Fraction.of(each(0, 1), 0) is none
   expect over(1, 2).div(over(0, 1)) is none

@@ -1,4 +1,6 @@
 // Laws that relate several calls. This file is only here for its proofs, and can't be imported.
+import ./divisors { big_gcd_is_right }
+import ./fraction
 import ./rates { Rate }
 
 // Pooling the same rates in another order gives the same counts, or fails just the same.
@@ -11,4 +13,15 @@ pub fn pooling_ignores_order(a: [Rate<Text>], b: [Rate<Text>], group: Text) -> B
 fn pooled_counts(all: [Rate<Text>], group: Text) -> (rates.Counts, rates.Counts)? {
   pooled = rates.pool(all) catch _ { return none }
   (pooled.counts(group), pooled.total)
+}
+
+// The check that a user writes, with `==`, holds of every comparison.
+pub fn parts_equal_the_whole(before: Rate<Text>, after: Rate<Text>) -> Bool
+    fails rates.CompareError<Text> {
+  claim if succeeds and big_gcd_is_right() { result }
+
+  change = rates.compare(before, after)
+  whole = change.within.add(change.mix)
+  proof fraction.sums_are_equal(whole, change.difference, change.within, change.mix)
+  whole == change.difference
 }

@@ -8,6 +8,7 @@
 
 import big { Integer, multiply_both_sides }
 import ./counts { Counts }
+import ./divisors { cancel }
 import ./fraction { Fraction }
 
 // The counts on the two sides of a comparison, for one group or for the total.
@@ -137,9 +138,4 @@ pub proof fn wholes_add(sum: Parts, a: Parts, b: Parts, a_top: Int, b_top: Int, 
 pub proof fn parts_make_the_whole(whole: Fraction, parts: Parts, top: Int, bottom: Int) {
   require whole.is_ratio(top, bottom), parts.add_up_to(top, bottom)
   claim whole.is_sum_of(parts.within, parts.mix)
-}
-
-proof fn cancel(factor: Int, a: Int, b: Int) {
-  require factor != 0, factor * a == factor * b
-  claim a == b
 }

@@ -1,0 +1,110 @@
+// What lowest terms are, and why a number can only be written in them in one way. Only claims use
+// this module.
+
+import big { Nat, division_is_unique, multiply_both_sides }
+
+// Whether big's gcd gives the right answers. big only tests that, as divisors.tests does, so each
+// claim that needs it has it as a condition.
+pub spec fn big_gcd_is_right() -> Bool {
+  opaque
+
+  every a: Nat {
+    every b: Nat {
+      if a.gcd(b) returns common { common.value() == gcd(a.value(), b.value()) }
+    }
+  }
+}
+
+// The greatest common divisor, by Euclid's algorithm.
+pub spec fn gcd(a: Int, b: Int) -> Int {
+  require a >= 0, b >= 0
+  claim result > 0 or (result == 0 and a == 0 and b == 0)
+  decreases b
+
+  if b == 0 { a } else { gcd(b, a % b) }
+}
+
+pub spec fn magnitude(n: Int) -> Int { max(n, -n) }
+
+// Whether the two numbers have no common factor.
+pub spec fn are_coprime(a: Int, b: Int) -> Bool { gcd(magnitude(a), magnitude(b)) == 1 }
+
+// Dividing two numbers by their gcd, with either sign, leaves no common factor.
+pub proof fn quotients_are_coprime(a: Int, b: Int, divisor: Int, a_part: Int, b_part: Int) {
+  require divisor != 0, magnitude(divisor) == gcd(magnitude(a), magnitude(b))
+  require a == a_part * divisor, b == b_part * divisor
+  claim are_coprime(a_part, b_part)
+
+  (x, y) = bezout(magnitude(a), magnitude(b))
+  prove magnitude(a) == magnitude(a_part) * magnitude(divisor)
+    and magnitude(b) == magnitude(b_part) * magnitude(divisor)
+  multiply_both_sides(x, magnitude(a), magnitude(a_part) * magnitude(divisor))
+  multiply_both_sides(y, magnitude(b), magnitude(b_part) * magnitude(divisor))
+  cancel(magnitude(divisor), x * magnitude(a_part) + y * magnitude(b_part), 1)
+  coprime_if_they_make_one(magnitude(a_part), magnitude(b_part), x, y)
+}
+
+// If a/b and c/d are equal, and both are in lowest terms, they're written the same.
+pub proof fn lowest_terms_are_unique(a: Int, b: Int, c: Int, d: Int) {
+  require b > 0, d > 0, are_coprime(a, b), are_coprime(c, d), a * d == c * b
+  claim a == c and b == d
+
+  prove magnitude(a) * d == magnitude(c) * b
+
+  lowest_terms_are_least(magnitude(a), b, magnitude(c), d)
+  lowest_terms_are_least(magnitude(c), d, magnitude(a), b)
+  cancel(b, a, c)
+}
+
+// The reason is that d is a multiple of b.
+proof fn lowest_terms_are_least(a: Int, b: Int, c: Int, d: Int) {
+  require a >= 0, b > 0, d > 0, gcd(a, b) == 1, a * d == c * b
+  claim b <= d
+
+  (x, y) = bezout(a, b)
+  multiply_both_sides(d, x * a + y * b, 1)
+  multiply_both_sides(x, a * d, c * b)
+  factor_is_no_larger(b, x * c + y * d, d)
+}
+
+proof fn coprime_if_they_make_one(a: Int, b: Int, x: Int, y: Int) {
+  require a >= 0, b >= 0, x * a + y * b == 1
+  claim gcd(a, b) == 1
+
+  (a_part, b_part) = quotients(a, b)
+  multiply_both_sides(x, a, a_part * gcd(a, b))
+  multiply_both_sides(y, b, b_part * gcd(a, b))
+  factor_is_no_larger(gcd(a, b), x * a_part + y * b_part, 1)
+}
+
+// What's left of each number when it's divided by the gcd, which shows that the gcd does divide.
+pub spec fn quotients(a: Int, b: Int) -> (Int, Int) {
+  require a >= 0, b >= 0
+  claim a == result.0 * gcd(a, b) and b == result.1 * gcd(a, b)
+  decreases b
+
+  if b == 0 { return (1, 0) }
+  (b_part, rest_part) = quotients(b, a % b)
+  (a / b * b_part + rest_part, b_part)
+}
+
+// Bezout's coefficients, by the extended algorithm.
+spec fn bezout(a: Int, b: Int) -> (Int, Int) {
+  require a >= 0, b >= 0
+  claim result.0 * a + result.1 * b == gcd(a, b)
+  decreases b
+
+  if b == 0 { return (1, 0) }
+  (x, y) = bezout(b, a % b)
+  (y, x - a / b * y)
+}
+
+proof fn factor_is_no_larger(factor: Int, other: Int, product: Int) {
+  require factor >= 0, product > 0, factor * other == product
+  claim 0 < factor <= product
+}
+
+pub proof fn cancel(factor: Int, a: Int, b: Int) {
+  require factor != 0, factor * a == factor * b
+  claim a == b
+}
