@@ -25,3 +25,22 @@ pub fn parts_equal_the_whole(before: Rate<Text>, after: Rate<Text>) -> Bool
   proof fraction.sums_are_equal(whole, change.difference, change.within, change.mix)
   whole == change.difference
 }
+
+// A function that takes a closure is only proved for the closures that it's given. A table can
+// stand for any function of a rate's groups, so these two have `regroup` and `filter` proved for
+// all.
+
+// However the groups are merged, the overall rate stays as it was.
+pub fn regroup_by_table(rate: Rate<Text>, table: Map<Text, Int>) -> Rate<Int> {
+  claim result.value() == rate.value()
+
+  rate.regroup(group => table.get(group) else 0)
+}
+
+pub fn filter_by_table(rate: Rate<Text>, kept: Set<Text>) -> Rate<Text> {
+  claim every group: Text {
+    result.groups.has(group) == (rate.groups.has(group) and kept.has(group))
+  }
+
+  rate.filter(group => kept.has(group))
+}

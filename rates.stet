@@ -192,8 +192,20 @@ pub fn Rate.regroup<Group: Key + Copy + Owned, Coarser: Key + Copy + Owned>(
   self,
   coarser: fn(Group) -> Coarser,
 ) -> Rate<Coarser> {
+  claim result.total == @total
+  claim result.is_merger_of(@groups.entry_list(), coarser)
+
   var regrouped = Rate<Coarser>.new()
-  for group, counts in @groups { regrouped.add_share(coarser(group), counts) }
+  for group, counts in @groups {
+    spec done = @groups.entry_list()[..@groups.size - _rest.size()]
+
+    invariant regrouped.total.numerator == done.sum(entry => entry.value.numerator)
+    invariant regrouped.total.denominator == done.sum(entry => entry.value.denominator)
+    invariant regrouped.is_merger_of(done, coarser)
+
+    regrouped.add_share(coarser(group), counts)
+  }
+
   regrouped
 }
 
@@ -224,4 +236,19 @@ pub fn Rate.value(self) -> Fraction? {
 pub spec fn Rate.is_pool_of(self, a: Rate<Group>, b: Rate<Group>) -> Bool {
   @total.is_sum_of(a.total, b.total)
     and every group: Group { @counts(group).is_sum_of(a.counts(group), b.counts(group)) }
+}
+
+// Whether each of this rate's groups has the sum of the counts of the finer groups that it stands
+// for.
+pub spec fn Rate.is_merger_of<Group: Key + Copy + Owned, Finer: Key + Copy + Owned>(
+  self,
+  finer: [MapEntry<Finer, Counts>],
+  coarser: fn(Finer) -> Group,
+) -> Bool {
+  every group: Group {
+    @counts(group).numerator
+        == finer.sum(entry => if coarser(entry.key) == group { entry.value.numerator } else { 0 })
+      and @counts(group).denominator
+        == finer.sum(entry => if coarser(entry.key) == group { entry.value.denominator } else { 0 })
+  }
 }

@@ -99,6 +99,23 @@ test "groups can be pooled into coarser ones" {
   expect rate.regroup(((region, _)) => region) == Rate<Region>.of([(:north, 6, 62), (:south, 3, 4)])
 }
 
+test "a rate that's as large as can be is still regrouped, filtered and reduced" {
+  most = Int.max_value()
+  full = Returns.of([("shoes", most - 3, 1), ("hats", 3, 0), ("books", 0, most - 1)])
+  expect full.regroup(_ => 0) == Rate<Int>.of([(0, most, most)])
+  expect full.filter(_ => true) == full
+  expect full.minus(Returns.new()) == full
+  expect full.minus(full) == Returns.new()
+}
+
+test "pooling, regrouping and filtering list groups in the order they were first counted" {
+  rate = Returns.of([("shoes", 9, 40), ("hats", 1, 5), ("books", 3, 55)])
+  more = Returns.of([("toys", 1, 2), ("hats", 1, 2), ("bags", 1, 2)])
+  expect pool([rate, more]).groups.keys() == ["shoes", "hats", "books", "toys", "bags"]
+  expect rate.regroup(product => product.size).groups.keys() == [5, 4]
+  expect rate.without("shoes").groups.keys() == ["hats", "books"]
+}
+
 test "a refusal says what's wrong, and in which group" {
   hats: Text = "hats"
   expect "{CountError.negative}" == "a count can't be negative"
