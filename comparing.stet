@@ -53,6 +53,7 @@ pub fn compare<Group: Key + Copy + Owned>(
 ) -> Comparison<Group> fails CompareError<Group> {
   spec totals = Sides { before: before.total, after: after.total }
 
+  claim never panics except [fraction.wrong_gcd, "deep recursion"]
   claim succeeds
     == (totals.has_both_rates()
       and every group: Group { sides_of(group, before, after).can_be_split() })

@@ -26,8 +26,34 @@ pub spec fn gcd(a: Int, b: Int) -> Int {
 
 pub spec fn magnitude(n: Int) -> Int { max(n, -n) }
 
+pub spec fn divides(divisor: Int, n: Int) -> Bool {
+  divisor != 0 and magnitude(n) % magnitude(divisor) == 0
+}
+
 // Whether the two numbers have no common factor.
 pub spec fn are_coprime(a: Int, b: Int) -> Bool { gcd(magnitude(a), magnitude(b)) == 1 }
+
+// The gcd, with either sign, divides both numbers.
+pub proof fn gcd_divides(a: Int, b: Int, divisor: Int) {
+  require b != 0, magnitude(divisor) == gcd(magnitude(a), magnitude(b))
+  claim divides(divisor, a) and divides(divisor, b)
+
+  (a_part, b_part) = quotients(magnitude(a), magnitude(b))
+  division_is_unique(magnitude(a), magnitude(divisor), a_part, 0)
+  division_is_unique(magnitude(b), magnitude(divisor), b_part, 0)
+}
+
+pub proof fn leaves_no_remainder(n: Int, divisor: Int, quotient: Int, remainder: Int) {
+  require n == quotient * divisor + remainder, magnitude(remainder) < magnitude(divisor)
+  claim if divides(divisor, n) { remainder == 0 }
+
+  if divides(divisor, n) and remainder != 0 {
+    times = magnitude(n) / magnitude(divisor)
+    excess = (if (n < 0) == (divisor < 0) { times } else { -times }) - quotient
+    prove remainder == excess * divisor
+    factor_is_no_larger(magnitude(divisor), magnitude(excess), magnitude(remainder))
+  }
+}
 
 // Dividing two numbers by their gcd, with either sign, leaves no common factor.
 pub proof fn quotients_are_coprime(a: Int, b: Int, divisor: Int, a_part: Int, b_part: Int) {
@@ -78,7 +104,7 @@ proof fn coprime_if_they_make_one(a: Int, b: Int, x: Int, y: Int) {
 }
 
 // What's left of each number when it's divided by the gcd, which shows that the gcd does divide.
-pub spec fn quotients(a: Int, b: Int) -> (Int, Int) {
+spec fn quotients(a: Int, b: Int) -> (Int, Int) {
   require a >= 0, b >= 0
   claim a == result.0 * gcd(a, b) and b == result.1 * gcd(a, b)
   decreases b

@@ -22,6 +22,7 @@ pub Fraction is Shown {
 
 // Returns numerator / denominator, or none if the denominator is 0.
 pub fn Fraction.of(numerator: Int, denominator: Int) -> Fraction? {
+  claim never panics except [wrong_gcd, "deep recursion"]
   claim (result is none) == (denominator == 0)
   claim if result is some(fraction) { fraction.is_ratio(numerator, denominator) }
 
@@ -43,6 +44,10 @@ pub fn ratio(numerator: Integer, denominator: Integer) -> Fraction {
   // The divisor has the denominator's sign, which leaves the denominator positive.
   common = numerator.magnitude.gcd(denominator.magnitude)
   divisor = Integer.from_sign_and_magnitude(denominator.negative, common)
+  proof if big_gcd_is_right() {
+    divisors.gcd_divides(numerator.value(), denominator.value(), divisor.value())
+  }
+
   top = exact_quotient(numerator, divisor)
   bottom = exact_quotient(denominator, divisor)
   proof if big_gcd_is_right() {
@@ -60,14 +65,29 @@ pub fn ratio(numerator: Integer, denominator: Integer) -> Fraction {
 
 // big's gcd is only tested, so the proofs here rest on this check that it does divide.
 fn exact_quotient(dividend: Integer, divisor: Integer) -> Integer {
+  proved require if big_gcd_is_right() { divisors.divides(divisor.value(), dividend.value()) }
   claim divisor.value() != 0 and result.value() * divisor.value() == dividend.value()
 
-  division = dividend.div_rem_floor(divisor) else panic("a common divisor isn't zero")
-  if not division.remainder.is_zero() { panic("a common divisor leaves no remainder") }
+  division = dividend.div_rem_floor(divisor) else wrong_gcd()
+  proof divisors.leaves_no_remainder(
+    dividend.value(),
+    divisor.value(),
+    division.quotient.value(),
+    division.remainder.value(),
+  )
+  if not division.remainder.is_zero() { wrong_gcd() }
   division.quotient
 }
 
+// The claims about panics allow this one, which can only be reached if big's gcd is wrong.
+fn wrong_gcd() -> never {
+  proved require not big_gcd_is_right()
+
+  panic("big's gcd gave a number that isn't a common divisor")
+}
+
 pub fn Fraction.add(self, other: Fraction) -> Fraction {
+  claim never panics except [wrong_gcd, "deep recursion"]
   claim result.is_sum_of(self, other)
 
   numerator = @numerator.mul(other.denominator).add(other.numerator.mul(@denominator))
@@ -86,6 +106,7 @@ pub fn sum(terms: [Fraction]) -> Fraction {
 }
 
 pub fn Fraction.sub(self, other: Fraction) -> Fraction {
+  claim never panics except [wrong_gcd, "deep recursion"]
   claim result.is_ratio(
     @top() * other.bottom() - other.top() * @bottom(),
     @bottom() * other.bottom(),
@@ -95,6 +116,7 @@ pub fn Fraction.sub(self, other: Fraction) -> Fraction {
 }
 
 pub fn Fraction.mul(self, other: Fraction) -> Fraction {
+  claim never panics except [wrong_gcd, "deep recursion"]
   claim result.is_ratio(@top() * other.top(), @bottom() * other.bottom())
 
   ratio(@numerator.mul(other.numerator), @denominator.mul(other.denominator))
@@ -102,6 +124,7 @@ pub fn Fraction.mul(self, other: Fraction) -> Fraction {
 
 // Returns the quotient, or none if the divisor is 0.
 pub fn Fraction.div(self, divisor: Fraction) -> Fraction? {
+  claim never panics except [wrong_gcd, "deep recursion"]
   claim (result is none) == (divisor.top() == 0)
   claim if result is some(quotient) {
     quotient.is_ratio(@top() * divisor.bottom(), @bottom() * divisor.top())
@@ -128,6 +151,7 @@ pub fn Fraction.sign(self) -> Int {
 pub fn Fraction.compare(self, other: Fraction) -> Int {
   spec excess = @top() * other.bottom() - other.top() * @bottom()
 
+  claim never panics except ["deep recursion"]
   claim result == if excess < 0 { -1 } else if excess == 0 { 0 } else { 1 }
 
   @numerator.mul(other.denominator).compare(other.numerator.mul(@denominator))
@@ -136,11 +160,15 @@ pub fn Fraction.compare(self, other: Fraction) -> Int {
 // Returns the nearest float. That's an infinity if the fraction is beyond every finite one, which
 // no rate or difference is.
 pub fn Fraction.to_float(self) -> F64 {
+  claim never panics except ["deep recursion"]
+
   @numerator.divide_to_float(@denominator) else (F64(@sign()) * F64.infinity())
 }
 
 // Writes a decimal with this many places, such as "-0.125". What rounds to zero has no sign.
 pub fn Fraction.to_fixed(self, places: Size, rounding: Round = :half_up) -> Text {
+  claim never panics except ["deep recursion"]
+
   scaled = @numerator.mul(Integer.from_int(10).pow(places))
   units = scaled.div_rounded(@denominator, rounding) else panic("a denominator isn't zero")
   var digits = units.magnitude.decimal().pad_start(places + 1, '0')
@@ -150,6 +178,8 @@ pub fn Fraction.to_fixed(self, places: Size, rounding: Round = :half_up) -> Text
 
 // Writes a percentage with this many places, such as "12.5%".
 pub fn Fraction.to_percent(self, places: Size, rounding: Round = :half_up) -> Text {
+  claim never panics except [wrong_gcd, "deep recursion"]
+
   "{@mul(Fraction.from_int(100)).to_fixed(places, rounding)}%"
 }
 

@@ -3,6 +3,9 @@
 
 pub module
 
+// Every guard in the package has to be proved, including those of code that's added later.
+must only panic explicitly
+
 part reweighting, comparing
 
 import big { Integer }
@@ -58,6 +61,7 @@ pub fn Rate.new() -> Rate<Group> {
 
 // Makes a rate from rows of (group, numerator, denominator). Rows of the same group are pooled.
 pub fn Rate.of(rows: [(Group, Int, Int)]) -> Rate<Group> fails CountError {
+  claim never panics
   claim fails
     == (rows.any(row => row.1 < 0 or row.2 < 0)
       or max(rows.sum(row => row.1), rows.sum(row => row.2)) > Int.max_value())
@@ -75,6 +79,7 @@ pub fn Rate.of(rows: [(Group, Int, Int)]) -> Rate<Group> fails CountError {
 
 // Adds to a group's counts. If that fails, the rate is unchanged.
 pub fn Rate.add(edit self, group: Group, numerator: Int, denominator: Int) fails CountError {
+  claim never panics
   claim fails
     == (numerator < 0
       or denominator < 0
@@ -97,6 +102,7 @@ pub fn Rate.add(edit self, group: Group, numerator: Int, denominator: Int) fails
 
 // Pools two rates, by adding up their counts group by group.
 pub fn Rate.plus(take self, other: Rate<Group>) -> Rate<Group> fails CountError {
+  claim never panics
   claim fails == (old @total).overflows_with(other.total)
   claim if succeeds { result.is_pool_of(old self, other) }
 
@@ -125,6 +131,7 @@ pub fn pool<Group: Key + Copy + Owned>(rates: [Rate<Group>]) -> Rate<Group> fail
   spec numerator = rates.sum(rate => rate.total.numerator)
   spec denominator = rates.sum(rate => rate.total.denominator)
 
+  claim never panics
   claim fails == (max(numerator, denominator) > Int.max_value())
   claim if succeeds {
     result.total.numerator == numerator and result.total.denominator == denominator
@@ -145,6 +152,7 @@ pub fn pool<Group: Key + Copy + Owned>(rates: [Rate<Group>]) -> Rate<Group> fail
 // Takes a subgroup's counts away, group by group, as in "all customers but the members". This
 // undoes `plus`.
 pub fn Rate.minus(self, subgroup: Rate<Group>) -> Rate<Group> fails NotASubgroup<Group> {
+  claim never panics
   claim succeeds == every group, counts in subgroup.groups { @counts(group).covers(counts) }
   claim if succeeds {
     every group: Group {
@@ -158,6 +166,18 @@ pub fn Rate.minus(self, subgroup: Rate<Group>) -> Rate<Group> fails NotASubgroup
 
   var rest = Rate<Group>.new()
   for group, counts in @groups {
+    spec done = @groups.values()[..@groups.size - _rest.size()]
+
+    invariant rest.total.numerator <= done.sum(each => each.numerator)
+    invariant rest.total.denominator <= done.sum(each => each.denominator)
+    invariant every key: Group {
+      if _rest.has(key) {
+        rest.counts(key).is_zero()
+      } else {
+        @counts(key).is_sum_of(rest.counts(key), subgroup.counts(key))
+      }
+    }
+
     left = counts.minus(subgroup.counts(group)) else panic("the subgroup was checked above")
     rest.add_share(group, left)
   }
@@ -167,12 +187,22 @@ pub fn Rate.minus(self, subgroup: Rate<Group>) -> Rate<Group> fails NotASubgroup
 
 // Keeps only the groups that pass a test.
 pub fn Rate.filter(self, keep: pure fn(Group) -> Bool) -> Rate<Group> {
+  claim never panics
   claim every group: Group {
     result.counts(group) == if keep(group) { @counts(group) } else { counting.zero }
   }
 
   var kept = Rate<Group>.new()
   for group, counts in @groups {
+    spec done = @groups.values()[..@groups.size - _rest.size()]
+
+    invariant kept.total.numerator <= done.sum(each => each.numerator)
+    invariant kept.total.denominator <= done.sum(each => each.denominator)
+    invariant every key: Group {
+      kept.counts(key)
+        == if keep(key) and not _rest.has(key) { @counts(key) } else { counting.zero }
+    }
+
     if keep(group) { kept.add_share(group, counts) }
   }
 
@@ -181,6 +211,7 @@ pub fn Rate.filter(self, keep: pure fn(Group) -> Bool) -> Rate<Group> {
 
 // Leaves one whole group out.
 pub fn Rate.without(self, left_out: Group) -> Rate<Group> {
+  claim never panics
   claim result.counts(left_out).is_zero()
   claim every other: Group { other == left_out or result.counts(other) == @counts(other) }
 
@@ -192,6 +223,7 @@ pub fn Rate.regroup<Group: Key + Copy + Owned, Coarser: Key + Copy + Owned>(
   self,
   coarser: fn(Group) -> Coarser,
 ) -> Rate<Coarser> {
+  claim never panics
   claim result.total == @total
   claim result.is_merger_of(@groups.entry_list(), coarser)
 
@@ -212,6 +244,8 @@ pub fn Rate.regroup<Group: Key + Copy + Owned, Coarser: Key + Copy + Owned>(
 // Adds counts to a rate that's being built from parts of one other rate, so they can't be too
 // large.
 fn Rate.add_share(edit self, group: Group, counts: Counts) {
+  proved require not @total.overflows_with(counts)
+
   @add(group, counts.numerator, counts.denominator) catch _ {
     panic("a rate's parts fit, since its total does")
   }
@@ -226,6 +260,7 @@ pub fn Rate.counts(self, group: Group) -> Counts {
 
 // Returns the exact rate over all groups, or none if the total denominator is 0.
 pub fn Rate.value(self) -> Fraction? {
+  claim never panics except [fraction.wrong_gcd, "deep recursion"]
   claim (result is none) == (@total.denominator == 0)
   claim if result is some(value) { value.is_ratio(@total.numerator, @total.denominator) }
 

@@ -23,6 +23,7 @@ pub ReweightError<Group: Owned + Shown> is Shown {
 
 // Returns each group's denominator, for use as a standard population.
 pub fn Rate.sizes(self) -> Map<Group, Int> {
+  claim never panics
   claim every group: Group { result.get(group) == @groups.get(group)?.denominator }
 
   var sizes = Map<Group, Int>()
@@ -35,6 +36,7 @@ pub fn Rate.sizes(self) -> Map<Group, Int> {
 //
 // The result is a number and not a Rate, since nobody counted it, and so it mustn't be pooled.
 pub fn Rate.reweighted(self, standard: Map<Group, Int>) -> Fraction fails ReweightError<Group> {
+  claim never panics except [fraction.wrong_gcd, "deep recursion"]
   claim succeeds == @fits_standard(standard)
 
   for group, _ in @groups {
