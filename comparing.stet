@@ -57,6 +57,11 @@ pub fn compare<Group: Key + Copy + Owned>(
   claim succeeds
     == (totals.has_both_rates()
       and every group: Group { sides_of(group, before, after).can_be_split() })
+  claim (fails :undefined) == (before.total.denominator == 0 or after.total.denominator == 0)
+  claim if fails :no_denominator(group) {
+    before.counts(group).lacks_denominator() or after.counts(group).lacks_denominator()
+  }
+
   claim if succeeds {
     result.before.is_ratio(before.total.numerator, before.total.denominator)
       and result.after.is_ratio(after.total.numerator, after.total.denominator)
@@ -191,6 +196,12 @@ fn group_changes<Group: Key + Copy + Owned>(
 ) -> List<GroupChange<Group>> fails CompareError<Group> {
   require total.has_both_rates()
   claim succeeds == every _, sides in pairs { sides.can_be_split() }
+  claim if fails problem {
+    problem is :no_denominator(group)
+      and pairs.get(group) is some(sides)
+      and not sides.can_be_split()
+  }
+
   claim if succeeds { result.map(change => change.sides()) == pairs.values() }
   claim if succeeds {
     every change in result { change.parts().explain(change.sides(), total) }

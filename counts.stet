@@ -60,6 +60,9 @@ pub fn Counts.is_lower_than(self, other: Counts) -> Bool {
   i128(@numerator) * other.denominator < i128(other.numerator) * @denominator
 }
 
+// Whether the counts are like 3 out of 0.
+pub spec fn Counts.lacks_denominator(self) -> Bool { @numerator > 0 and @denominator == 0 }
+
 pub spec fn Counts.covers(self, other: Counts) -> Bool {
   other.numerator <= @numerator and other.denominator <= @denominator
 }

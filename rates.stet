@@ -65,6 +65,7 @@ pub fn Rate.of(rows: [(Group, Int, Int)]) -> Rate<Group> fails CountError {
   claim fails
     == (rows.any(row => row.1 < 0 or row.2 < 0)
       or max(rows.sum(row => row.1), rows.sum(row => row.2)) > Int.max_value())
+  claim if fails :negative { rows.any(row => row.1 < 0 or row.2 < 0) }
   claim if succeeds {
     every key: Group {
       result.counts(key).numerator == rows.sum(row => if row.0 == key { row.1 } else { 0 })
@@ -84,6 +85,7 @@ pub fn Rate.add(edit self, group: Group, numerator: Int, denominator: Int) fails
     == (numerator < 0
       or denominator < 0
       or (old @total).overflows_with(Counts { numerator, denominator }))
+  claim (fails :negative) == (numerator < 0 or denominator < 0)
   claim if fails { identical(self, old self) }
   claim if succeeds {
     @counts(group).is_sum_of((old self).counts(group), Counts { numerator, denominator })
@@ -104,6 +106,7 @@ pub fn Rate.add(edit self, group: Group, numerator: Int, denominator: Int) fails
 pub fn Rate.plus(take self, other: Rate<Group>) -> Rate<Group> fails CountError {
   claim never panics
   claim fails == (old @total).overflows_with(other.total)
+  claim never fails :negative
   claim if succeeds { result.is_pool_of(old self, other) }
 
   var pooled = self
@@ -133,6 +136,7 @@ pub fn pool<Group: Key + Copy + Owned>(rates: [Rate<Group>]) -> Rate<Group> fail
 
   claim never panics
   claim fails == (max(numerator, denominator) > Int.max_value())
+  claim never fails :negative
   claim if succeeds {
     result.total.numerator == numerator and result.total.denominator == denominator
   }
@@ -154,6 +158,7 @@ pub fn pool<Group: Key + Copy + Owned>(rates: [Rate<Group>]) -> Rate<Group> fail
 pub fn Rate.minus(self, subgroup: Rate<Group>) -> Rate<Group> fails NotASubgroup<Group> {
   claim never panics
   claim succeeds == every group, counts in subgroup.groups { @counts(group).covers(counts) }
+  claim if fails NotASubgroup { group } { not @counts(group).covers(subgroup.counts(group)) }
   claim if succeeds {
     every group: Group {
       @counts(group).is_sum_of(result.counts(group), subgroup.counts(group))

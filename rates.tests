@@ -43,6 +43,13 @@ test "counts that are refused change nothing" {
   expect rate == full
 }
 
+test "rows are refused for the first fault that they have" {
+  most = Int.max_value()
+  expect Returns.of([("shoes", 5, 9), ("shoes", -1, 0)]) fails :negative
+  expect Returns.of([("shoes", 0, Int.min_value())]) fails :negative
+  expect Returns.of([("shoes", most, 1), ("hats", 1, 1), ("hats", -1, 0)]) fails :too_large
+}
+
 test "pooling adds the counts of each group" {
   north = Returns.of([("shoes", 1, 2), ("books", 1, 10)])
   south = Returns.of([("hats", 0, 8), ("shoes", 8, 80)])
@@ -119,7 +126,14 @@ test "pooling, regrouping and filtering list groups in the order they were first
 test "a refusal says what's wrong, and in which group" {
   hats: Text = "hats"
   expect "{CountError.negative}" == "a count can't be negative"
+  expect "{CountError.too_large}" == "the counts add up to more than an Int can hold"
   expect "{NotASubgroup { group: hats }}" == "the subgroup counts more in hats than the whole does"
   expect "{ReweightError.no_rate(hats)}" == "the standard includes hats, whose rate is undefined"
+  expect "{ReweightError.negative_size(hats)}" == "the standard gives hats a negative size"
+  expect "{ReweightError.not_in_standard(hats)}"
+    == "the standard has no size for hats (0 would leave it out)"
+  expect "{ReweightError<Text>.empty_standard}" == "the standard's sizes add up to 0"
+  expect "{CompareError<Text>.undefined}"
+    == "a rate whose total denominator is 0 is undefined, and can't be compared"
   expect "{CompareError.no_denominator(hats)}" == "hats has a numerator, but its denominator is 0"
 }

@@ -39,6 +39,17 @@ pub fn Rate.reweighted(self, standard: Map<Group, Int>) -> Fraction fails Reweig
   claim never panics except [fraction.wrong_gcd, "deep recursion"]
   claim succeeds == @fits_standard(standard)
 
+  // A refusal gives a true reason, and names a group that's at fault.
+  claim if fails :negative_size(group) { standard.get(group) is some(size) and size < 0 }
+  claim if fails :no_rate(group) {
+    standard.get(group) is some(size) and size > 0 and @counts(group).denominator == 0
+  }
+
+  claim if fails :not_in_standard(group) { @groups.has(group) and not standard.has(group) }
+  claim if fails :empty_standard {
+    every _, size in standard { size == 0 }
+  }
+
   for group, _ in @groups {
     if not standard.has(group) { fail :not_in_standard(group) }
   }

@@ -60,11 +60,17 @@ pub fn Parts.add(self, other: Parts) -> Parts {
   Parts { within: @within.add(other.within), mix: @mix.add(other.mix) }
 }
 
-pub fn Sides.has_both_rates(self) -> Bool { @before.denominator > 0 and @after.denominator > 0 }
+pub fn Sides.has_both_rates(self) -> Bool {
+  claim result == not (@before.denominator == 0 or @after.denominator == 0)
+
+  @before.denominator > 0 and @after.denominator > 0
+}
 
 // Counts such as 3 out of 0 move the total but have neither a rate nor a share, so fit neither
 // part.
 pub fn Sides.can_be_split(self) -> Bool {
+  claim result == not (@before.lacks_denominator() or @after.lacks_denominator())
+
   (@before.denominator > 0 or @before.is_zero()) and (@after.denominator > 0 or @after.is_zero())
 }
 
