@@ -1,6 +1,7 @@
 // The two counts behind a rate, for one group or for all of them together.
 
 import ./fraction { Fraction }
+import ./rationals { Rational, quotient }
 
 pub type Count = Int where it >= 0
 
@@ -59,6 +60,9 @@ pub fn Counts.is_lower_than(self, other: Counts) -> Bool {
   if @denominator == 0 or other.denominator == 0 { return false }
   i128(@numerator) * other.denominator < i128(other.numerator) * @denominator
 }
+
+// The rate as a term of a formula, which has to ignore it if the denominator is 0.
+internal spec fn Counts.rate(self) -> Rational { quotient(@numerator, @denominator) }
 
 // Whether the counts are like 3 out of 0.
 pub spec fn Counts.lacks_denominator(self) -> Bool { @numerator > 0 and @denominator == 0 }

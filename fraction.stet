@@ -5,6 +5,7 @@ pub module
 
 import big { Integer }
 import ./divisors { are_coprime, big_gcd_is_right }
+import ./rationals { Rational, sum_of }
 
 // A fraction in lowest terms with a positive denominator, so `==` compares values.
 pub type Fraction { pub readonly numerator: Integer, pub readonly denominator: Integer }
@@ -97,12 +98,23 @@ pub fn Fraction.add(self, other: Fraction) -> Fraction {
 // Adds up any number of fractions. A total's denominator grows with each new term, so this adds by
 // halves, which keeps most of the work on short numbers.
 pub fn sum(terms: [Fraction]) -> Fraction {
+  claim result.value().equals(sum_of(terms, term => term.value()))
   decreases terms.size
 
   if terms.is_empty() { return Fraction.from_int(0) }
   if terms is [only] { return only }
   half = terms.size / 2
-  sum(terms[..half]).add(sum(terms[half..]))
+  (front, back) = (sum(terms[..half]), sum(terms[half..]))
+  total = front.add(back)
+  proof rationals.pieces_add(
+    terms,
+    term => term.value(),
+    half,
+    front.value(),
+    back.value(),
+    total.value(),
+  )
+  total
 }
 
 pub fn Fraction.sub(self, other: Fraction) -> Fraction {
@@ -187,6 +199,7 @@ pub fn Fraction.to_percent(self, places: Size, rounding: Round = :half_up) -> Te
 
 pub spec fn Fraction.top(self) -> Int { @numerator.value() }
 pub spec fn Fraction.bottom(self) -> Int { @denominator.value() }
+internal spec fn Fraction.value(self) -> Rational { Rational { top: @top(), bottom: @bottom() } }
 
 // Whether the fraction is exactly top / bottom.
 pub spec fn Fraction.is_ratio(self, top: Int, bottom: Int) -> Bool {

@@ -2,6 +2,7 @@
 import ./divisors { big_gcd_is_right }
 import ./fraction
 import ./rates { Rate }
+import ./rationals { Rational }
 
 // Pooling the same rates in another order gives the same counts, or fails just the same.
 pub fn pooling_ignores_order(a: [Rate<Text>], b: [Rate<Text>], group: Text) -> Bool {
@@ -43,4 +44,58 @@ pub fn filter_by_table(rate: Rate<Text>, kept: Set<Text>) -> Rate<Text> {
   }
 
   rate.filter(group => kept.has(group))
+}
+
+// Two rates whose groups have the same rates are `==` once they're reweighted, whatever their
+// sizes.
+pub fn reweighting_ignores_sizes(a: Rate<Text>, b: Rate<Text>, standard: Map<Text, Int>) -> Bool
+    fails rates.ReweightError<Text> {
+  spec rates_agree = every group, _ in standard {
+    a.counts(group).rate().equals(b.counts(group).rate())
+  }
+
+  claim if succeeds and rates_agree and big_gcd_is_right() { result }
+
+  (one, other) = (a.reweighted(standard), b.reweighted(standard))
+  proof if rates_agree and big_gcd_is_right() {
+    sizes = standard.entry_list()
+    rationals.means_agree(
+      sizes,
+      entry => a.counts(entry.key).rate(),
+      entry => b.counts(entry.key).rate(),
+      entry => entry.value,
+    )
+    rationals.equals_chain(one.value(), a.mean_rate(sizes), b.mean_rate(sizes))
+    rationals.equals_chain(one.value(), b.mean_rate(sizes), other.value())
+    fraction.equals_by_value(one, other)
+  }
+
+  one == other
+}
+
+// A reweighted rate is never below, or above, the rates of all the groups that the standard
+// includes.
+pub proof fn reweighting_stays_in_range(
+  rate: Rate<Text>,
+  standard: Map<Text, Int>,
+  low: Rational,
+  high: Rational,
+) {
+  require every group, size in standard {
+    size == 0 or rate.counts(group).rate().is_between(low, high)
+  }
+
+  claim if rate.reweighted(standard) returns mean { mean.value().is_between(low, high) }
+
+  if rate.reweighted(standard) returns mean {
+    sizes = standard.entry_list()
+    rationals.mean_is_between(
+      sizes,
+      entry => rate.counts(entry.key).rate(),
+      entry => entry.value,
+      low,
+      high,
+    )
+    rationals.equals_keep_bounds(mean.value(), rate.mean_rate(sizes), low, high)
+  }
 }

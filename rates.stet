@@ -11,6 +11,7 @@ part reweighting, comparing
 import big { Integer }
 import ./counts as counting
 import ./fraction
+import ./rationals { Rational, quotient, sum_of, whole }
 import ./split { Parts, Sides }
 
 pub type Count = counting.Count

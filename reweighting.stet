@@ -38,6 +38,7 @@ pub fn Rate.sizes(self) -> Map<Group, Int> {
 pub fn Rate.reweighted(self, standard: Map<Group, Int>) -> Fraction fails ReweightError<Group> {
   claim never panics except [fraction.wrong_gcd, "deep recursion"]
   claim succeeds == @fits_standard(standard)
+  claim if succeeds { result.value().equals(@mean_rate(standard.entry_list())) }
 
   // A refusal gives a true reason, and names a group that's at fault.
   claim if fails :negative_size(group) { standard.get(group) is some(size) and size < 0 }
@@ -56,16 +57,40 @@ pub fn Rate.reweighted(self, standard: Map<Group, Int>) -> Fraction fails Reweig
 
   var expected = List<Fraction>(), population = Integer.from_int(0)
   for group, size in standard {
+    spec done = standard.entry_list()[..standard.size - _rest.size()]
+
+    invariant population.value() == done.sum(entry => entry.value)
+    invariant sum_of(expected, term => term.value()).equals(@expected_total(done))
+
     if size < 0 { fail :negative_size(group) }
     if size == 0 { continue }
     rate = @counts(group).value() else fail :no_rate(group)
-    expected.push(rate.mul(Fraction.from_int(size)))
+    count = rate.mul(Fraction.from_int(size))
+    proof {
+      exact = @counts(group).rate().times(whole(size))
+      rationals.replace_factor(count.value(), rate.value(), @counts(group).rate(), whole(size))
+      rationals.equals_add(
+        sum_of(expected, term => term.value()),
+        @expected_total(done),
+        count.value(),
+        exact,
+      )
+    }
+
+    expected.push(count)
     population = population.add_int(size)
   }
 
   if population.is_zero() { fail :empty_standard }
   total = fraction.sum(expected)
-  fraction.ratio(total.numerator, total.denominator.mul(population))
+  mean = fraction.ratio(total.numerator, total.denominator.mul(population))
+  proof {
+    exact = @expected_total(standard.entry_list())
+    rationals.equals_chain(total.value(), sum_of(expected, term => term.value()), exact)
+    rationals.replace_factor(mean.value(), total.value(), exact, quotient(1, population.value()))
+  }
+
+  mean
 }
 
 // Whether the standard has a size for every group, has someone in it, and only needs known rates.
@@ -73,4 +98,14 @@ pub spec fn Rate.fits_standard(self, standard: Map<Group, Int>) -> Bool {
   (every group, _ in @groups { standard.has(group) })
     and (any _, size in standard { size > 0 })
     and every group, size in standard { size == 0 or (size > 0 and @counts(group).denominator > 0) }
+}
+
+// The mean of the groups' rates, weighted by these sizes.
+internal spec fn Rate.mean_rate(self, sizes: [MapEntry<Group, Int>]) -> Rational {
+  rationals.weighted_mean(sizes, entry => @counts(entry.key).rate(), entry => entry.value)
+}
+
+// The numerator that groups of these sizes would have.
+spec fn Rate.expected_total(self, sizes: [MapEntry<Group, Int>]) -> Rational {
+  rationals.weighted_sum(sizes, entry => @counts(entry.key).rate(), entry => entry.value)
 }
