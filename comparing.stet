@@ -24,6 +24,8 @@ pub type Comparison<Group: Owned> {
   pub readonly groups: List<GroupChange<Group>>,
 }
   claim @difference.is_sum_of(@within, @mix)
+  claim @within.value().equals(sum_of(@groups, change => change.within.value()))
+  claim @mix.value().equals(sum_of(@groups, change => change.mix.value()))
 
 // One group's counts, and what it contributes to the comparison's `within` and `mix`.
 pub data GroupChange<Group: Owned> {
@@ -66,6 +68,20 @@ pub fn compare<Group: Key + Copy + Owned>(
     result.before.is_ratio(before.total.numerator, before.total.denominator)
       and result.after.is_ratio(after.total.numerator, after.total.denominator)
       and result.difference.is_ratio(totals.effect_on(totals), totals.scale())
+  }
+
+  // Each group that either side has is listed once, with its own counts.
+  claim if succeeds {
+    every group: Group {
+      result.groups.count(change => change.group == group)
+        == if before.groups.has(group) or after.groups.has(group) { 1 } else { 0 }
+    }
+  }
+
+  claim if succeeds {
+    every change in result.groups {
+      change.before == before.counts(change.group) and change.after == after.counts(change.group)
+    }
   }
 
   // Neither kind of change is mistaken for the other.
@@ -203,6 +219,7 @@ fn group_changes<Group: Key + Copy + Owned>(
   }
 
   claim if succeeds { result.map(change => change.sides()) == pairs.values() }
+  claim if succeeds { result.map(change => change.group) == pairs.keys() }
   claim if succeeds {
     every change in result { change.parts().explain(change.sides(), total) }
   }
@@ -223,6 +240,8 @@ fn add_up<Group: Owned>(changes: [GroupChange<Group>], total: ProofOnly<Sides>) 
   claim result.add_up_to(joint_effect(changes, total), total.scale())
   claim if changes.all(change => change.within.top() == 0) { result.within.top() == 0 }
   claim if changes.all(change => change.mix.top() == 0) { result.mix.top() == 0 }
+  claim result.within.value().equals(sum_of(changes, change => change.within.value()))
+  claim result.mix.value().equals(sum_of(changes, change => change.mix.value()))
   decreases changes.size
 
   if changes.is_empty() {
@@ -238,6 +257,22 @@ fn add_up<Group: Owned>(changes: [GroupChange<Group>], total: ProofOnly<Sides>) 
     front_effect = joint_effect(changes[..half], total)
     back_effect = joint_effect(changes[half..], total)
     split.wholes_add(sum, front, back, front_effect, back_effect, total.scale())
+    rationals.pieces_add(
+      changes,
+      change => change.within.value(),
+      half,
+      front.within.value(),
+      back.within.value(),
+      sum.within.value(),
+    )
+    rationals.pieces_add(
+      changes,
+      change => change.mix.value(),
+      half,
+      front.mix.value(),
+      back.mix.value(),
+      sum.mix.value(),
+    )
   }
 
   sum

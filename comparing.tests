@@ -30,6 +30,17 @@ test "a new group isn't taken to have risen from 0%" {
   expect change.groups.map(row => row.group) == ["hats", "books", "shoes"]
 }
 
+test "each group is listed with its own counts, even if it didn't move the rate" {
+  before = Rate<Text>.of([("hats", 0, 50), ("toys", 0, 0), ("books", 5, 50)])
+  change = compare(before, Rate<Text>.of([("shoes", 25, 40), ("books", 5, 50), ("bags", 0, 10)]))
+  expect change.groups.map(row => "{row.group}: {row.before}, then {row.after}") == [
+    "hats: 0 out of 50, then 0 out of 0",
+    "books: 5 out of 50, then 5 out of 50",
+    "shoes: 0 out of 0, then 25 out of 40",
+    "bags: 0 out of 0, then 0 out of 10",
+  ]
+}
+
 test "an undefined rate can't be compared" {
   known = Rate<Text>.of([("books", 5, 50)])
   expect compare(known, Rate<Text>.new()) fails :undefined

@@ -56,6 +56,8 @@ pub fn effect(group: Sides, total: Sides) -> Fraction {
 
 pub fn Parts.add(self, other: Parts) -> Parts {
   claim result.within.is_sum_of(@within, other.within) and result.mix.is_sum_of(@mix, other.mix)
+  claim if @within.top() == 0 and other.within.top() == 0 { result.within.top() == 0 }
+  claim if @mix.top() == 0 and other.mix.top() == 0 { result.mix.top() == 0 }
 
   Parts { within: @within.add(other.within), mix: @mix.add(other.mix) }
 }
