@@ -84,6 +84,17 @@ pub fn compare<Group: Key + Copy + Owned>(
     }
   }
 
+  // Its parts are Kitagawa's, and the claims on Comparison say that they add up to `within` and
+  // `mix`.
+  claim if succeeds {
+    every change in result.groups {
+      Parts { within: change.within, mix: change.mix }.follow_kitagawa(
+        sides_of(change.group, before, after),
+        totals,
+      )
+    }
+  }
+
   // Neither kind of change is mistaken for the other.
   claim if succeeds and (every group: Group { sides_of(group, before, after).keeps_rate() }) {
     result.within.top() == 0
@@ -92,6 +103,15 @@ pub fn compare<Group: Key + Copy + Owned>(
   claim if succeeds
       and (every group: Group { sides_of(group, before, after).keeps_share_of(totals) }) {
     result.mix.top() == 0
+  }
+
+  // `within` only shows a rise if some group's rate rose, and a fall if one fell.
+  claim if succeeds and result.within.top() > 0 {
+    result.groups.any(change => change.before.is_below(change.after))
+  }
+
+  claim if succeeds and result.within.top() < 0 {
+    result.groups.any(change => change.after.is_below(change.before))
   }
 
   // The flag is raised for every reversal, and for nothing else.
@@ -224,6 +244,10 @@ fn group_changes<Group: Key + Copy + Owned>(
     every change in result { change.parts().explain(change.sides(), total) }
   }
 
+  claim if succeeds {
+    every change in result { change.parts().follow_kitagawa(change.sides(), total) }
+  }
+
   var changes = List<GroupChange<Group>>()
   for group, sides in pairs {
     if not sides.can_be_split() { fail :no_denominator(group) }
@@ -238,7 +262,8 @@ fn group_changes<Group: Key + Copy + Owned>(
 fn add_up<Group: Owned>(changes: [GroupChange<Group>], total: ProofOnly<Sides>) -> Parts {
   proved require every change in changes { change.parts().explain(change.sides(), total) }
   claim result.add_up_to(joint_effect(changes, total), total.scale())
-  claim if changes.all(change => change.within.top() == 0) { result.within.top() == 0 }
+  claim if changes.all(change => change.within.top() >= 0) { result.within.top() >= 0 }
+  claim if changes.all(change => change.within.top() <= 0) { result.within.top() <= 0 }
   claim if changes.all(change => change.mix.top() == 0) { result.mix.top() == 0 }
   claim result.within.value().equals(sum_of(changes, change => change.within.value()))
   claim result.mix.value().equals(sum_of(changes, change => change.mix.value()))

@@ -41,6 +41,9 @@ pub fn Fraction.from_int(whole: Int) -> Fraction {
 pub fn ratio(numerator: Integer, denominator: Integer) -> Fraction {
   require not denominator.is_zero()
   claim result.is_ratio(numerator.value(), denominator.value())
+  claim if denominator.value() > 0 {
+    (result.top() > 0) == (numerator.value() > 0) and (result.top() < 0) == (numerator.value() < 0)
+  }
 
   // The divisor has the denominator's sign, which leaves the denominator positive.
   common = numerator.magnitude.gcd(denominator.magnitude)

@@ -32,9 +32,15 @@ pub spec fn Rational.plus(self, other: Rational) -> Rational {
   Rational { top: @top * other.bottom + other.top * @bottom, bottom: @bottom * other.bottom }
 }
 
+pub spec fn Rational.minus(self, other: Rational) -> Rational {
+  Rational { top: @top * other.bottom - other.top * @bottom, bottom: @bottom * other.bottom }
+}
+
 pub spec fn Rational.times(self, other: Rational) -> Rational {
   Rational { top: @top * other.top, bottom: @bottom * other.bottom }
 }
+
+pub spec fn midpoint(a: Rational, b: Rational) -> Rational { a.plus(b).times(quotient(1, 2)) }
 
 // The sum of each item's term.
 pub spec fn sum_of<T: Exact>(items: [T], term: fn(T) -> Rational) -> Rational {

@@ -10,6 +10,7 @@ import big { Integer, multiply_both_sides }
 import ./counts { Counts }
 import ./divisors { cancel }
 import ./fraction { Fraction }
+import ./rationals { Rational, midpoint, quotient, whole }
 
 // The counts on the two sides of a comparison, for one group or for the total.
 pub data Sides { before: Counts, after: Counts }
@@ -20,6 +21,7 @@ pub data Parts { within: Fraction, mix: Fraction }
 pub fn group_parts(group: Sides, total: Sides) -> Parts {
   require total.has_both_rates(), group.can_be_split()
   claim result.explain(group, total)
+  claim result.follow_kitagawa(group, total)
 
   // A group that appears or vanishes has no change in rate, so all of its effect is from its size.
   if not group.has_both_rates() {
@@ -39,7 +41,9 @@ pub fn group_parts(group: Sides, total: Sides) -> Parts {
   denominator = scale.mul(group_scale).mul_int(2)
   prove (within.value() + mix.value()) * total.scale()
     == group.effect_on(total) * denominator.value()
-  prove if group.keeps_rate() { within.value() == 0 }
+  prove denominator.value() > 0, share_after.value() + share_before.value() > 0
+  prove (within.value() > 0) == group.before.is_below(group.after)
+  prove (within.value() < 0) == group.after.is_below(group.before)
   prove if group.keeps_share_of(total) { mix.value() == 0 }
   Parts { within: fraction.ratio(within, denominator), mix: fraction.ratio(mix, denominator) }
 }
@@ -56,7 +60,8 @@ pub fn effect(group: Sides, total: Sides) -> Fraction {
 
 pub fn Parts.add(self, other: Parts) -> Parts {
   claim result.within.is_sum_of(@within, other.within) and result.mix.is_sum_of(@mix, other.mix)
-  claim if @within.top() == 0 and other.within.top() == 0 { result.within.top() == 0 }
+  claim if @within.top() >= 0 and other.within.top() >= 0 { result.within.top() >= 0 }
+  claim if @within.top() <= 0 and other.within.top() <= 0 { result.within.top() <= 0 }
   claim if @mix.top() == 0 and other.mix.top() == 0 { result.mix.top() == 0 }
 
   Parts { within: @within.add(other.within), mix: @mix.add(other.mix) }
@@ -99,6 +104,18 @@ pub spec fn Sides.keeps_share_of(self, total: Sides) -> Bool {
   @after.denominator * total.before.denominator == @before.denominator * total.after.denominator
 }
 
+// Whether the parts are those of the formulas at the top of this file. A group that has a rate on
+// one side alone is taken to have kept it.
+pub spec fn Parts.follow_kitagawa(self, group: Sides, total: Sides) -> Bool {
+  rate_before = (if group.before.denominator > 0 { group.before } else { group.after }).rate()
+  rate_after = (if group.after.denominator > 0 { group.after } else { group.before }).rate()
+  share_before = quotient(group.before.denominator, total.before.denominator)
+  share_after = quotient(group.after.denominator, total.after.denominator)
+  @within.value().equals(rate_after.minus(rate_before).times(midpoint(share_before, share_after)))
+    and @mix.value()
+      .equals(share_after.minus(share_before).times(midpoint(rate_before, rate_after)))
+}
+
 // The numerator and the denominator of within + mix.
 spec fn Parts.top(self) -> Int {
   @within.top() * @mix.bottom() + @mix.top() * @within.bottom()
@@ -111,10 +128,13 @@ pub spec fn Parts.add_up_to(self, top: Int, bottom: Int) -> Bool {
   @top() * bottom == top * @bottom()
 }
 
-// Whether the parts add up to the group's effect, and each is 0 if its kind of change is absent.
+// Whether the parts add up to the group's effect, each is 0 if its kind of change is absent, and
+// `within` goes the way that the group's rate does.
 pub spec fn Parts.explain(self, group: Sides, total: Sides) -> Bool {
   @add_up_to(group.effect_on(total), total.scale())
     and (if group.keeps_rate() { @within.top() == 0 })
+    and (if @within.top() > 0 { group.before.is_below(group.after) })
+    and (if @within.top() < 0 { group.after.is_below(group.before) })
     and (if group.keeps_share_of(total) { @mix.top() == 0 })
 }
 
