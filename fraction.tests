@@ -57,6 +57,39 @@ test "decimal text is rounded once, from the exact value" {
   expect over(-2, 3).to_percent(0, :down) == "-66%"
 }
 
+type Positive = Int where it > 0
+type Places = Int where 0 <= it <= 6
+
+// Reads decimal text as a number of units in its last place.
+fn units_in(text: Str, places: Int) -> Int? {
+  (before_point, after_point) = text.cut('.')
+  expect before_point.to_int() is not none and (after_point?.size else 0) == places
+  text.replace(".", "").to_int()
+}
+
+test "decimal text rounds as an Int's division does" (
+  n: i32,
+  d: Positive,
+  places: Places,
+  rounding: Round,
+) {
+  scale = Int(10).pow(places)
+  fixed = over(n, d).to_fixed(places, rounding)
+  expect units_in(fixed, places) == Int(n).mul_div(scale, d, rounding)
+  percent = over(n, d).to_percent(places, rounding).trim_suffix("%")
+  expect units_in(percent, places) == Int(n).mul_div(100 * scale, d, rounding)
+}
+
+test "a float is the nearest one" (n: i32, d: u32) {
+  // Both numbers are exact as floats, so their division only rounds once.
+  expect over(n, Int(d) + 1).to_float() == F64(n) / (F64(d) + 1.0)
+}
+
+test "a fraction whose terms are too long for floats still has one" {
+  huge = Integer.from_int(10).pow(400)
+  expect ratio(huge.add_int(1), huge.mul_int(4)).to_float() == 0.25
+}
+
 test "a long sum is exact" {
   // Each term is 1/k - 1/(k + 1), so all but the ends cancel.
   n = each(0, 1, 2, 3, 100)
