@@ -40,6 +40,7 @@ pub fn Fraction.from_int(whole: Int) -> Fraction {
 // Returns numerator / denominator, for numbers of any size.
 pub fn ratio(numerator: Integer, denominator: Integer) -> Fraction {
   require not denominator.is_zero()
+  claim if big_gcd_is_right() { wrong_gcd never called }
   claim result.is_ratio(numerator.value(), denominator.value())
   claim if denominator.value() > 0 {
     (result.top() > 0) == (numerator.value() > 0) and (result.top() < 0) == (numerator.value() < 0)
@@ -69,7 +70,6 @@ pub fn ratio(numerator: Integer, denominator: Integer) -> Fraction {
 
 // big's gcd is only tested, so the proofs here rest on this check that it does divide.
 fn exact_quotient(dividend: Integer, divisor: Integer) -> Integer {
-  proved require if big_gcd_is_right() { divisors.divides(divisor.value(), dividend.value()) }
   claim divisor.value() != 0 and result.value() * divisor.value() == dividend.value()
 
   division = dividend.div_rem_floor(divisor) else wrong_gcd()
@@ -83,12 +83,11 @@ fn exact_quotient(dividend: Integer, divisor: Integer) -> Integer {
   division.quotient
 }
 
-// The claims about panics allow this one, which can only be reached if big's gcd is wrong.
-fn wrong_gcd() -> never {
-  proved require not big_gcd_is_right()
+fn wrong_gcd() -> never { panic("big's gcd gave a number that isn't a common divisor") }
 
-  panic("big's gcd gave a number that isn't a common divisor")
-}
+// The claims about panics allow that one, since only `ratio` leads to it, and only if big's gcd is
+// wrong. A `proved require` could say so too, but then every importer would have to prove it.
+claim never uses wrong_gcd except [ratio]
 
 pub fn Fraction.add(self, other: Fraction) -> Fraction {
   claim never panics except [wrong_gcd, "deep recursion"]

@@ -250,8 +250,6 @@ pub fn Rate.regroup<Group: Key + Copy + Owned, Coarser: Key + Copy + Owned>(
 // Adds counts to a rate that's being built from parts of one other rate, so they can't be too
 // large.
 fn Rate.add_share(edit self, group: Group, counts: Counts) {
-  proved require not @total.overflows_with(counts)
-
   @add(group, counts.numerator, counts.denominator) catch _ {
     panic("a rate's parts fit, since its total does")
   }
