@@ -260,8 +260,12 @@ fn group_changes<Group: Key + Copy + Owned>(
 
 // Adds up the groups' parts. Like `fraction.sum`, it goes by halves to keep the numbers short.
 fn add_up<Group: Owned>(changes: [GroupChange<Group>], total: ProofOnly<Sides>) -> Parts {
-  proved require every change in changes { change.parts().explain(change.sides(), total) }
-  claim result.add_up_to(joint_effect(changes, total), total.scale())
+  spec are_explained = every change in changes { change.parts().explain(change.sides(), total) }
+
+  claim if are_explained {
+    result.add_up_to(joint_effect(changes, total), total.scale())
+  }
+
   claim if changes.all(change => change.within.top() >= 0) { result.within.top() >= 0 }
   claim if changes.all(change => change.within.top() <= 0) { result.within.top() <= 0 }
   claim if changes.all(change => change.mix.top() == 0) { result.mix.top() == 0 }
@@ -278,10 +282,13 @@ fn add_up<Group: Owned>(changes: [GroupChange<Group>], total: ProofOnly<Sides>) 
   front = add_up(changes[..half], total)
   back = add_up(changes[half..], total)
   sum = front.add(back)
-  proof {
+  proof if are_explained {
     front_effect = joint_effect(changes[..half], total)
     back_effect = joint_effect(changes[half..], total)
     split.wholes_add(sum, front, back, front_effect, back_effect, total.scale())
+  }
+
+  proof {
     rationals.pieces_add(
       changes,
       change => change.within.value(),
