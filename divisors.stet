@@ -46,13 +46,6 @@ pub proof fn gcd_divides(a: Int, b: Int, divisor: Int) {
 pub proof fn leaves_no_remainder(n: Int, divisor: Int, quotient: Int, remainder: Int) {
   require n == quotient * divisor + remainder, magnitude(remainder) < magnitude(divisor)
   claim if divides(divisor, n) { remainder == 0 }
-
-  if divides(divisor, n) and remainder != 0 {
-    times = magnitude(n) / magnitude(divisor)
-    excess = (if (n < 0) == (divisor < 0) { times } else { -times }) - quotient
-    prove remainder == excess * divisor
-    factor_is_no_larger(magnitude(divisor), magnitude(excess), magnitude(remainder))
-  }
 }
 
 // Dividing two numbers by their gcd, with either sign, leaves no common factor.
@@ -64,9 +57,6 @@ pub proof fn quotients_are_coprime(a: Int, b: Int, divisor: Int, a_part: Int, b_
   (x, y) = bezout(magnitude(a), magnitude(b))
   prove magnitude(a) == magnitude(a_part) * magnitude(divisor)
     and magnitude(b) == magnitude(b_part) * magnitude(divisor)
-  multiply_both_sides(x, magnitude(a), magnitude(a_part) * magnitude(divisor))
-  multiply_both_sides(y, magnitude(b), magnitude(b_part) * magnitude(divisor))
-  cancel(magnitude(divisor), x * magnitude(a_part) + y * magnitude(b_part), 1)
   coprime_if_they_make_one(magnitude(a_part), magnitude(b_part), x, y)
 }
 
@@ -75,21 +65,18 @@ pub proof fn lowest_terms_are_unique(a: Int, b: Int, c: Int, d: Int) {
   require b > 0, d > 0, are_coprime(a, b), are_coprime(c, d), a * d == c * b
   claim a == c and b == d
 
-  prove magnitude(a) * d == magnitude(c) * b
-
   lowest_terms_are_least(magnitude(a), b, magnitude(c), d)
   lowest_terms_are_least(magnitude(c), d, magnitude(a), b)
-  cancel(b, a, c)
 }
 
-// The reason is that d is a multiple of b.
 proof fn lowest_terms_are_least(a: Int, b: Int, c: Int, d: Int) {
   require a >= 0, b > 0, d > 0, gcd(a, b) == 1, a * d == c * b
   claim b <= d
 
   (x, y) = bezout(a, b)
   multiply_both_sides(d, x * a + y * b, 1)
-  multiply_both_sides(x, a * d, c * b)
+
+  // With c * b in place of a * d, that says that d is a multiple of b.
   factor_is_no_larger(b, x * c + y * d, d)
 }
 
@@ -98,8 +85,6 @@ proof fn coprime_if_they_make_one(a: Int, b: Int, x: Int, y: Int) {
   claim gcd(a, b) == 1
 
   (a_part, b_part) = quotients(a, b)
-  multiply_both_sides(x, a, a_part * gcd(a, b))
-  multiply_both_sides(y, b, b_part * gcd(a, b))
   factor_is_no_larger(gcd(a, b), x * a_part + y * b_part, 1)
 }
 

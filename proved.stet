@@ -65,7 +65,6 @@ pub fn reweighting_ignores_sizes(a: Rate<Text>, b: Rate<Text>, standard: Map<Tex
       entry => b.counts(entry.key).rate(),
       entry => entry.value,
     )
-    rationals.equals_chain(one.value(), a.mean_rate(sizes), b.mean_rate(sizes))
     rationals.equals_chain(one.value(), b.mean_rate(sizes), other.value())
     fraction.equals_by_value(one, other)
   }

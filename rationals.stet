@@ -3,9 +3,6 @@
 
 part proofs/rationals
 
-import big { multiply_both_sides }
-import ./divisors { cancel }
-
 pub spec data Rational { top: Int, bottom: Int } where bottom > 0
 
 // This has to have a value for any bottom, so it's 0 unless that's positive.

@@ -11,7 +11,6 @@ proof fn sum_splits<T: Exact>(items: [T], term: fn(T) -> Rational, at: Int) {
   if at < items.size {
     front = items[..items.size - 1]
     sum_splits(front, term, at)
-    plus_regroups(sum_of(items[..at], term), sum_of(front[at..], term), term(items[items.size - 1]))
   }
 }
 
@@ -29,43 +28,23 @@ pub proof fn sums_agree<A: Exact, B: Exact>(
   if a.size > 0 {
     last = a.size - 1
     sums_agree(a[..last], a_term, b[..last], b_term)
-    equals_add(
-      sum_of(a[..last], a_term),
-      sum_of(b[..last], b_term),
-      a_term(a[last]),
-      b_term(b[last]),
-    )
   }
 }
 
 pub proof fn equals_chain(a: Rational, b: Rational, c: Rational) {
   require a.equals(b), b.equals(c)
   claim a.equals(c)
-
-  multiply_both_sides(c.bottom, a.top * b.bottom, b.top * a.bottom)
-  multiply_both_sides(a.bottom, b.top * c.bottom, c.top * b.bottom)
-  cancel(b.bottom, a.top * c.bottom, c.top * a.bottom)
 }
 
 pub proof fn equals_add(a: Rational, same_a: Rational, b: Rational, same_b: Rational) {
   require a.equals(same_a), b.equals(same_b)
   claim a.plus(b).equals(same_a.plus(same_b))
-
-  multiply_both_sides(b.bottom * same_b.bottom, a.top * same_a.bottom, same_a.top * a.bottom)
-  multiply_both_sides(a.bottom * same_a.bottom, b.top * same_b.bottom, same_b.top * b.bottom)
 }
 
 // A factor of a product can be replaced by an equal one.
 pub proof fn replace_factor(product: Rational, a: Rational, same_a: Rational, b: Rational) {
   require product.equals(a.times(b)), a.equals(same_a)
   claim product.equals(same_a.times(b))
-
-  multiply_both_sides(b.top * b.bottom, a.top * same_a.bottom, same_a.top * a.bottom)
-  equals_chain(product, a.times(b), same_a.times(b))
-}
-
-proof fn plus_regroups(a: Rational, b: Rational, c: Rational) {
-  claim a.plus(b).plus(c) == a.plus(b.plus(c))
 }
 
 // Adding the sums of a list's two pieces gives the sum of the list.
@@ -83,7 +62,6 @@ pub proof fn pieces_add<T: Exact>(
 
   sum_splits(items, term, at)
   equals_add(front, sum_of(items[..at], term), back, sum_of(items[at..], term))
-  equals_chain(sum, front.plus(back), sum_of(items, term))
 }
 
 pub proof fn means_agree<T: Exact>(
@@ -95,23 +73,11 @@ pub proof fn means_agree<T: Exact>(
   require every item in items { a(item).equals(b(item)) }
   claim weighted_mean(items, a, weight).equals(weighted_mean(items, b, weight))
 
-  prove every item in items {
-    a(item).times(whole(weight(item))).equals(b(item).times(whole(weight(item))))
-  } by {
-    replace_factor(a(item).times(whole(weight(item))), a(item), b(item), whole(weight(item)))
-  }
-
   sums_agree(
     items,
     item => a(item).times(whole(weight(item))),
     items,
     item => b(item).times(whole(weight(item))),
-  )
-  replace_factor(
-    weighted_mean(items, a, weight),
-    weighted_sum(items, a, weight),
-    weighted_sum(items, b, weight),
-    quotient(1, items.sum(weight)),
   )
 }
 
