@@ -17,6 +17,7 @@ pub Counts is Shown {
 
 // Returns the exact rate, or none if the denominator is 0.
 pub fn Counts.value(self) -> Fraction? {
+  claim never panics except [fraction.wrong_gcd, "deep recursion"]
   claim (result is none) == (@denominator == 0)
   claim if result is some(value) { value.is_ratio(@numerator, @denominator) }
 

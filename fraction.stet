@@ -149,6 +149,7 @@ pub fn Fraction.div(self, divisor: Fraction) -> Fraction? {
 }
 
 pub fn Fraction.neg(self) -> Fraction {
+  claim never panics
   claim result.top() == -@top() and result.bottom() == @bottom()
 
   Fraction { numerator: @numerator.neg(), denominator: @denominator }
@@ -156,6 +157,7 @@ pub fn Fraction.neg(self) -> Fraction {
 
 // Returns -1, 0 or 1, as the fraction is negative, zero or positive.
 pub fn Fraction.sign(self) -> Int {
+  claim never panics
   claim result == if @top() < 0 { -1 } else if @top() == 0 { 0 } else { 1 }
 
   @numerator.sign()

@@ -55,6 +55,7 @@ pub NotASubgroup<Group: Owned + Shown> is Shown {
 
 // Returns a rate in which nothing has been counted yet.
 pub fn Rate.new() -> Rate<Group> {
+  claim never panics
   claim result.groups.is_empty() and result.total.is_zero()
 
   Rate { groups: Map(), total: counting.zero }
@@ -257,6 +258,7 @@ fn Rate.add_share(edit self, group: Group, counts: Counts) {
 
 // Returns a group's counts, which are 0 out of 0 if it was never counted.
 pub fn Rate.counts(self, group: Group) -> Counts {
+  claim never panics
   claim if @groups.has(group) { result == @groups[group] } else { result.is_zero() }
 
   @groups.get(group) else counting.zero
