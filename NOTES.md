@@ -18,13 +18,17 @@ The spec leaves these open. Each has the answer that the package gives today.
   no flag.
 
 ## Rules that must always hold
-1. Pooling gives me exactly the sum of my counts, in whatever order I pool them.
+1. Pooling gives me exactly the sum of my counts, in whatever order I pool them. So does merging
+   groups into coarser ones.
 2. Zero out of zero stays undefined. It's never passed off as 0%.
 3. Taking a subgroup away removes exactly its counts, and never leaves a count below zero.
 4. A reweighted rate depends on my groups' rates and on the standard, and not on my groups' sizes.
-5. The two parts of a difference add up exactly to the whole.
+5. The two parts of a difference add up exactly to the whole. Each of my groups is listed once, with
+   its own counts, and the groups' parts add up to those two.
 6. A change of mix alone is never reported as a change within groups, nor the other way around.
 7. I'm told whenever every group moves one way and the total moves the other, and only then.
+8. Two fractions are `==` just when they're the same number.
+9. No counts crash my program. A call that refuses them gives me a true reason.
 
 ## Other rules
 - A group that's 0 out of 0 is the same as one that was never counted, and isn't listed.

@@ -62,23 +62,52 @@ around. It goes by the groups that have a rate on both sides, and is false if th
 one of them stayed exactly level.
 
 ## What's proved
-- A rate holds exactly the counts that it was given, and its total is the sum of its groups.
-- Pooling adds the counts exactly, with the same result in any order. It fails only if a total
-  outgrows an Int.
-- A rate is undefined exactly when its denominator is 0. Reweighting fails in just the cases above.
-- `minus` takes exactly the subgroup's counts away, and fails just when one would go below 0.
-  `without` leaves the other groups as they were.
-- In any comparison, `difference` is the true difference, and `within` and `mix` add up to it.
-- `within` is 0 if no group's rate changed, and `mix` is 0 if no group's share did.
+**Counting**
+- A rate holds exactly the counts that it was given, and its total is the sum of its groups. It's
+  undefined exactly when its denominator is 0.
+- Pooling adds the counts exactly, with the same result in any order.
+- `regroup` keeps the total, and gives each coarser group the sum of its groups' counts.
+- `minus` takes exactly the subgroup's counts away. `filter` and `without` drop just the groups that
+  you ask them to, and leave the others' counts as they were.
+
+**Reweighting**
+- A reweighted rate is exactly the mean of the groups' rates, weighted by the standard. It lies
+  between the lowest and the highest of the rates that the standard includes.
+- Two rates whose groups have the same rates are `==` once they're reweighted to one standard,
+  whatever their own sizes. †
+
+**Comparing**
+- `difference` is the true difference, and `within` and `mix` add up to it.
+- `groups` has each group of either side once, with its own counts and Kitagawa's two parts. Those
+  parts add up to `within` and to `mix`.
+- `within` is only positive if some group's rate rose, and only negative if one fell. `mix` is 0 if
+  no group's share changed.
 - `is_reversal` is true for every reversal, and for nothing else.
 
-The proofs are checked with Int or Text groups, and cover the calls that return. That a fraction is
-reduced by a true divisor is checked on every call.
+**Fractions**
+- Their arithmetic and their `compare` are exact.
+- They're in lowest terms, so two are `==` just when they're the same number, and
+  `within.add(mix) == difference` is always true. †
 
-These are only tested, by examples and against a plain model: the value of a reweighted rate, that
-the two parts follow Kitagawa's formulas, a comparison's `groups`, which comparisons are refused,
-`filter` with a test of your own, `regroup`, that fractions are in lowest terms (which `==` relies
-on), their `compare`, and their text and floats.
+**Failures**
+- Each call fails in just the cases in the table above. The reason that it gives is true, and a group
+  that it names is at fault.
+- No counts or standard can make a call in that table panic, nor one of the methods of `Fraction`
+  that are listed below it. †
+
+### Where the proofs stop
+- † These hold if the `gcd` of Stet's `big` package is right. That's only tested, here against
+  Euclid's algorithm. Each of its answers is also checked at run time to be a common divisor, so a
+  wrong one could cause a panic or leave a fraction unreduced, but couldn't change its value.
+- They don't cover running out of memory, stack or time. A sum of n groups recurses log2(n) deep.
+- Each is checked with Int or Text groups. Those of `filter` and `regroup` are for a closure that
+  looks its answer up in any table, and not for one that panics or has effects. To have a claim
+  proved for your own types, state it on a function of yours that makes the call.
+
+These are only tested, by examples or against a plain model: the order in which groups are listed,
+that swapping a comparison's sides only changes the signs of its parts, a fraction's text, rounding
+and float, and the wording of errors. [tests/model.tests](tests/model.tests) also checks the answers
+independently of the claims, with up to 40 groups and with counts up to the largest Int.
 
 ## Speed
 Counting and pooling take constant time for each group. Exact sums get longer with each group, so
