@@ -68,6 +68,10 @@ pub fn Rate.of(rows: [(Group, Int, Int)]) -> Rate<Group> fails CountError {
     == (rows.any(row => row.1 < 0 or row.2 < 0)
       or max(rows.sum(row => row.1), rows.sum(row => row.2)) > Int.max_value())
   claim if fails :negative { rows.any(row => row.1 < 0 or row.2 < 0) }
+  claim if fails :too_large {
+    max(rows.sum(row => max(row.1, 0)), rows.sum(row => max(row.2, 0))) > Int.max_value()
+  }
+
   claim if succeeds {
     every key: Group {
       result.counts(key).numerator == rows.sum(row => if row.0 == key { row.1 } else { 0 })
