@@ -80,7 +80,14 @@ pub fn Rate.of(rows: [(Group, Int, Int)]) -> Rate<Group> fails CountError {
   }
 
   var rate = Rate<Group>.new()
-  for (group, numerator, denominator) in rows { rate.add(group, numerator, denominator) }
+  for at, (group, numerator, denominator) in rows {
+    // Without these, the claim about :too_large takes a long search.
+    invariant rate.total.numerator == rows[..at].sum(row => max(row.1, 0))
+    invariant rate.total.denominator == rows[..at].sum(row => max(row.2, 0))
+
+    rate.add(group, numerator, denominator)
+  }
+
   rate
 }
 
