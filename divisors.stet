@@ -74,9 +74,8 @@ proof fn lowest_terms_are_least(a: Int, b: Int, c: Int, d: Int) {
   claim b <= d
 
   (x, y) = bezout(a, b)
-  multiply_both_sides(d, x * a + y * b, 1)
 
-  // With c * b in place of a * d, that says that d is a multiple of b.
+  // d is a multiple of b, since d == (x * a + y * b) * d == (x * c + y * d) * b.
   factor_is_no_larger(b, x * c + y * d, d)
 }
 
