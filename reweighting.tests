@@ -34,6 +34,18 @@ test "a group is only left out if the standard says so" {
   expect town.reweighted(Map.of_pairs([(:young, 3), (:elderly, 0)])) == over(1, 100)
 }
 
+test "a group that another rate has no size for isn't quietly left out" {
+  may = Rate<Text>.of([("books", 5, 50), ("hats", each(0, 3), 0)])
+  june = Rate<Text>.of([("books", 5, 50), ("hats", 500, 600)])
+  expect june.reweighted(may.sizes()) fails :not_in_standard("hats")
+  expect june.without("hats").reweighted(may.sizes()) == over(1, 10)
+}
+
+test "a rate doesn't lose counts by being reweighted to its own sizes" {
+  may = Rate<Text>.of([("books", 5, 50), ("hats", 3, 0)])
+  expect may.reweighted(may.sizes()) fails :not_in_standard("hats")
+}
+
 test "a standard has to be a population" {
   town = Rate<Age>.of([(:young, 1, 100)])
   expect town.reweighted(Map.of_pairs([(:young, -1)])) fails :negative_size(:young)
