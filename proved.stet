@@ -98,3 +98,11 @@ pub proof fn reweighting_stays_in_range(
     rationals.equals_keep_bounds(mean.value(), rate.mean_rate(sizes), low, high)
   }
 }
+
+// Only a user can ask for a group to be left out. A standard that comes straight from `sizes` gives
+// some weight to every group of the rate, or else it's refused.
+pub proof fn sizes_leave_no_group_out(rate: Rate<Text>, reference: Rate<Text>, group: Text) {
+  claim if reference.sizes() returns standard and rate.reweighted(standard) returns _ {
+    rate.counts(group).is_zero() or (standard.get(group) is some(size) and size > 0)
+  }
+}

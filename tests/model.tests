@@ -150,6 +150,18 @@ test "reweighting agrees with the model, whatever a group's own size" (
   check_reweighting(widened(rows), standard, Int(doubled))
 }
 
+test "reweighting to a rate's own sizes changes nothing, or is refused" (small: List<SmallRow>) {
+  rows = widened(small)
+  rate = rate_of(rows)
+  if is_comparable(rows) {
+    expect rate.reweighted(rate.sizes()) == Fraction.of(events(rows), size(rows))
+  } else if events(rows) == 0 {
+    expect rate.reweighted(rate.sizes()) fails :empty_standard
+  } else {
+    expect rate.reweighted(rate.sizes()) fails :not_in_standard(_)
+  }
+}
+
 test "comparing agrees with the model" (first: List<SmallRow>, second: List<SmallRow>) {
   (before, after) = (widened(first), widened(second))
   if is_comparable(before) and is_comparable(after) {
