@@ -7,6 +7,9 @@ The spec leaves these open. Each has the answer that the package gives today.
   return can be counted before its order is. Like 0 out of 0, 3 out of 0 has no value.
 - **What is "reduced by a subgroup"?** Subtracting the subgroup's counts, group by group. Whole
   groups can be left out too.
+- **What if I reweight June to May's sizes, and May had no orders in one of June's groups?** It's
+  refused, even if May had returns there. To leave the group out, use `without` or give it a size of
+  0. The alternative is to drop it unasked, however much of June it is.
 - **Which of the ways to split a difference is meant?** Kitagawa's, which averages the two sides. It
   leaves no third "interaction" part, and swapping the sides only changes the signs.
 - **Which part does a group that appears or vanishes belong to?** The mix. Its size changed, and it
@@ -23,6 +26,7 @@ The spec leaves these open. Each has the answer that the package gives today.
 2. Zero out of zero stays undefined. It's never passed off as 0%.
 3. Taking a subgroup away removes exactly its counts, and never leaves a count below zero.
 4. A reweighted rate depends on my groups' rates and on the standard, and not on my groups' sizes.
+   It only leaves a group out if I ask it to.
 5. The two parts of a difference add up exactly to the whole. Each of my groups is listed once, with
    its own counts, and the groups' parts add up to those two.
 6. A change of mix alone is never reported as a change within groups, nor the other way around.

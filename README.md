@@ -41,7 +41,7 @@ A group can be a Text, a number, your own variant, a tuple or any other key of a
 | `rate.minus(subgroup)` | Takes a subgroup's counts away | a count would go below 0 |
 | `rate.without(group)`, `rate.filter(keep)` | Leave whole groups out | |
 | `rate.regroup(coarser)` | Merges groups, such as (region, product) into region | |
-| `rate.sizes()` | Gives a Map of the denominators, to use as a standard | |
+| `rate.sizes()` | Gives a Map of the denominators that aren't 0, to use as a standard | |
 | `rate.reweighted(standard)` | Gives the rate that groups of the standard's sizes would have | the standard omits a group (a size of 0 leaves one out), needs an undefined rate, has a negative size or adds up to 0 |
 | `rates.compare(before, after)` | Splits `after - before` | either rate is undefined, or a group has counts like 3 out of 0 |
 
@@ -75,6 +75,8 @@ one of them stayed exactly level.
   between the lowest and the highest of the rates that the standard includes.
 - Two rates whose groups have the same rates are `==` once they're reweighted to one standard,
   whatever their own sizes. †
+- A standard that comes straight from `sizes()` never leaves out one of the rate's groups. If it has
+  no size for one, the call fails.
 
 **Comparing**
 - `difference` is the true difference, and `within` and `mix` add up to it.

@@ -21,13 +21,18 @@ pub ReweightError<Group: Owned + Shown> is Shown {
   }
 }
 
-// Returns each group's denominator, for use as a standard population.
+// Returns the groups' denominators, for use as a standard population. A group like 3 out of 0 isn't
+// listed, since a size of 0 would ask `reweighted` to leave it out.
 pub fn Rate.sizes(self) -> Map<Group, Int> {
   claim never panics
-  claim every group: Group { result.get(group) == @groups.get(group)?.denominator }
+  claim every group: Group { result.has(group) == (@counts(group).denominator > 0) }
+  claim every group, size in result { size == @counts(group).denominator }
 
   var sizes = Map<Group, Int>()
-  for group, counts in @groups { sizes.set(group, counts.denominator) }
+  for group, counts in @groups {
+    if counts.denominator > 0 { sizes.set(group, counts.denominator) }
+  }
+
   sizes
 }
 
