@@ -1,16 +1,37 @@
-// Keeps pooling linear. These take well under a second, but would run out of time if each batch
-// cost as much as the groups that came before it.
+// Keeps each way of pooling linear. These would run out of time if a batch cost as much as all the
+// groups that came before it.
 import rates { Rate }
 
 const customers = 300_000
 
-fn batch_for(customer: Int) -> Rate<Int> { Rate<Int>.of([(customer, 1, 2)]) }
+fn batches() -> List<Rate<Int>> {
+  List.filled_by(customers, customer => Rate<Int>.of([(customer, 1, 2)]))
+}
+
+test "many small batches are pooled at once" {
+  expect rates.pool(batches()).groups.size == customers
+}
+
+test "many small batches are pooled one by one" {
+  var running = Rate<Int>.new()
+  for batch in batches() { running = running.plus(batch) }
+  expect running.groups.size == customers
+}
+
+test "a running total takes in many small batches, and outlives one that's refused" {
+  var running = Rate<Int>.of([(0, 0, 1)])
+  for batch in [Rate<Int>.of([(0, 1, Int.max_value())])] + batches() {
+    running = running.plus(batch) catch :too_large { continue }
+  }
+
+  expect running.total.numerator == customers
+}
 
 test "running totals in a Map take in many small batches" {
   var by_region = Map<Int, Rate<Int>>()
-  for customer in 0..customers {
+  for customer, batch in batches() {
     edit running = by_region.get_or_insert(customer % 2, Rate<Int>.new())
-    running = running.plus(batch_for(customer))
+    running = running.plus(batch)
   }
 
   expect by_region.map((_, rate) => rate.total.denominator) == [customers, customers]
