@@ -37,7 +37,7 @@ The spec leaves these open. Each has the answer that the package gives today.
 ## Other rules
 - A group that's 0 out of 0 is the same as one that was never counted, and isn't listed.
 - Groups are listed in the order that they were first counted. `==` ignores that order.
-- An `add` that fails changes nothing.
+- An `add` or an `add_all` that fails changes nothing.
 - Decimal text rounds halves away from zero unless the caller chooses another rounding, and what
   rounds to zero has no minus sign. Each number is rounded by itself, so printed parts can miss the
   printed whole by one in the last place.

@@ -38,6 +38,7 @@ A group can be a Text, a number, your own variant, a tuple or any other key of a
 | `rate.value()` | Gives the overall rate, or none if its denominator is 0 | |
 | `rate.total`, `rate.counts(group)`, `rate.groups` | Give `Counts`, with `numerator`, `denominator` and `value()` | |
 | `a.plus(b)`, `rates.pool(list)` | Pool counts, group by group | a total outgrows an Int |
+| `running.add_all(batch)` | Pools a rate into a running total, in place | a total outgrows an Int |
 | `rate.minus(subgroup)` | Takes a subgroup's counts away | a count would go below 0 |
 | `rate.without(group)`, `rate.filter(keep)` | Leave whole groups out | |
 | `rate.regroup(coarser)` | Merges groups, such as (region, product) into region | |
@@ -112,7 +113,10 @@ and float, and the wording of errors. [tests/model.tests](tests/model.tests) als
 independently of the claims, with up to 40 groups and with counts up to the largest Int.
 
 ## Speed
-Counting and pooling take constant time for each group. Exact sums get longer with each group, so
-comparing and reweighting take more than linear time. In [bench/main.stet](bench/main.stet), with
-denominators of up to a million, comparing took 8 ms for 1,000 groups, 3 s for 100,000 and 55 s for
-a million. With denominators of up to 1,000, a million groups took 2 s.
+Counting and pooling take constant time for each group. Keep a running total with `add_all`, since
+`total = total.plus(batch)` may copy the whole total for each batch.
+
+Exact sums get longer with each group, so comparing and reweighting take more than linear time. In
+[bench/main.stet](bench/main.stet), with denominators of up to a million, comparing took 8 ms for
+1,000 groups, 3 s for 100,000 and 55 s for a million. With denominators of up to 1,000, a million
+groups took 2 s.

@@ -115,6 +115,31 @@ pub fn Rate.add(edit self, group: Group, numerator: Int, denominator: Int) fails
   @groups.set(group, pooled)
 }
 
+// Pools another rate into this one. If that fails, this one is unchanged. Use it for a running
+// total, which `plus` may have to copy each time.
+pub fn Rate.add_all(edit self, other: Rate<Group>) fails CountError {
+  claim never panics
+  claim fails == (old @total).overflows_with(other.total)
+  claim never fails :negative
+  claim if succeeds { @is_pool_of(old self, other) } else { identical(self, old self) }
+
+  if @total.plus(other.total) is none { fail :too_large }
+  for group, counts in other.groups {
+    spec done = other.groups.values()[..other.groups.size - _rest.size()]
+
+    invariant @total.numerator == old @total.numerator + done.sum(each => each.numerator)
+    invariant @total.denominator == old @total.denominator + done.sum(each => each.denominator)
+    invariant every key: Group {
+      @counts(key).is_sum_of(
+        (old self).counts(key),
+        if _rest.has(key) { counting.zero } else { other.counts(key) },
+      )
+    }
+
+    @add_share(group, counts)
+  }
+}
+
 // Pools two rates, by adding up their counts group by group.
 pub fn Rate.plus(take self, other: Rate<Group>) -> Rate<Group> fails CountError {
   claim never panics
@@ -123,22 +148,7 @@ pub fn Rate.plus(take self, other: Rate<Group>) -> Rate<Group> fails CountError 
   claim if succeeds { result.is_pool_of(old self, other) }
 
   var pooled = self
-  for group, counts in other.groups {
-    spec done = other.groups.values()[..other.groups.size - _rest.size()]
-
-    invariant pooled.total.numerator == old @total.numerator + done.sum(each => each.numerator)
-    invariant pooled.total.denominator
-      == old @total.denominator + done.sum(each => each.denominator)
-    invariant every key: Group {
-      pooled.counts(key).is_sum_of(
-        (old self).counts(key),
-        if _rest.has(key) { counting.zero } else { other.counts(key) },
-      )
-    }
-
-    pooled.add(group, counts.numerator, counts.denominator)
-  }
-
+  pooled.add_all(other)
   pooled
 }
 
@@ -259,8 +269,7 @@ pub fn Rate.regroup<Group: Key + Copy + Owned, Coarser: Key + Copy + Owned>(
   regrouped
 }
 
-// Adds counts to a rate that's being built from parts of one other rate, so they can't be too
-// large.
+// Adds counts to a rate whose final total is known to fit, so they can't be too large.
 fn Rate.add_share(edit self, group: Group, counts: Counts) {
   @add(group, counts.numerator, counts.denominator) catch _ {
     panic("a rate's parts fit, since its total does")

@@ -58,6 +58,19 @@ test "pooling adds the counts of each group" {
   expect pool([south, Returns.new(), north]) == both
 }
 
+test "a running total takes in a whole batch, or none of it" {
+  var running = Returns.of([("shoes", 1, 2)])
+  running.add_all(Returns.of([("hats", 0, 8), ("shoes", 8, 80)]))
+  expect running.add_all(Returns.of([
+    ("shoes", 1, 1),
+    ("toys", 0, Int.max_value() - 90),
+  ])) fails :too_large
+  expect running == Returns.of([("shoes", 9, 82), ("hats", 0, 8)])
+
+  running.add_all(running)
+  expect running == Returns.of([("shoes", 18, 164), ("hats", 0, 16)])
+}
+
 test "a pool of nothing is undefined" {
   expect pool(List<Returns>()).value() is none
   expect Returns.new().plus(Returns.new()).value() is none

@@ -21,7 +21,7 @@ test "many small batches are pooled one by one" {
 test "a running total takes in many small batches, and outlives one that's refused" {
   var running = Rate<Int>.of([(0, 0, 1)])
   for batch in [Rate<Int>.of([(0, 1, Int.max_value())])] + batches() {
-    running = running.plus(batch) catch :too_large { continue }
+    running.add_all(batch) catch :too_large { continue }
   }
 
   expect running.total.numerator == customers
@@ -31,7 +31,7 @@ test "running totals in a Map take in many small batches" {
   var by_region = Map<Int, Rate<Int>>()
   for customer, batch in batches() {
     edit running = by_region.get_or_insert(customer % 2, Rate<Int>.new())
-    running = running.plus(batch)
+    running.add_all(batch)
   }
 
   expect by_region.map((_, rate) => rate.total.denominator) == [customers, customers]
