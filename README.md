@@ -91,6 +91,8 @@ one of them stayed exactly level.
 - Their arithmetic and their `compare` are exact.
 - They're in lowest terms, so two are `==` just when they're the same number, and
   `within.add(mix) == difference` is always true. †
+- A fraction prints as its own numerator and denominator. The text from `to_fixed` and `to_percent`
+  reads back as its exact value, rounded once, in the way and to the places that you asked for.
 
 **Failures**
 - Each call fails in just the cases in the table above. The reason that it gives is true, and a group
@@ -108,8 +110,8 @@ one of them stayed exactly level.
   proved for your own types, state it on a function of yours that makes the call.
 
 These are only tested, by examples or against a plain model: the order in which groups are listed,
-that swapping a comparison's sides only changes the signs of its parts, a fraction's text, rounding
-and float, and the wording of errors. [tests/model.tests](tests/model.tests) also checks the answers
+that swapping a comparison's sides only changes the signs of its parts, a fraction's float,
+and the wording of errors. [tests/model.tests](tests/model.tests) also checks the answers
 independently of the claims, with up to 40 groups and with counts up to the largest Int.
 
 ## Speed

@@ -5,6 +5,7 @@ pub module
 
 import big { Integer }
 import ./divisors { are_coprime, big_gcd_is_right }
+import ./numerals { is_rounding_of }
 import ./rationals { Rational, sum_of }
 
 // A fraction in lowest terms with a positive denominator, so `==` compares values.
@@ -17,6 +18,9 @@ pub Fraction is Equal
 // Writes "-3/4", or just "2" for a whole number.
 pub Fraction is Shown {
   fn text(self) -> Text {
+    claim if @bottom() == 1 { result == signed_decimal(@top()) }
+    claim if @bottom() > 1 { result == signed_decimal(@top()) + "/" + decimal(@bottom()) }
+
     if @denominator.to_int() == 1 { "{@numerator}" } else { "{@numerator}/{@denominator}" }
   }
 }
@@ -184,19 +188,44 @@ pub fn Fraction.to_float(self) -> F64 {
 // Writes a decimal with this many places, such as "-0.125". What rounds to zero has no sign.
 pub fn Fraction.to_fixed(self, places: Size, rounding: Round = :half_up) -> Text {
   claim never panics except ["deep recursion"]
+  claim is_rounding_of(result, @top(), @bottom(), places, rounding)
 
-  scaled = @numerator.mul(Integer.from_int(10).pow(places))
-  units = scaled.div_rounded(@denominator, rounding) else panic("a denominator isn't zero")
-  var digits = units.magnitude.decimal().pad_start(places + 1, '0')
-  if places > 0 { digits.insert(digits.size - places, ".") }
-  if units.negative { "-{digits}" } else { digits }
+  with_point(@rounded_times(Integer.from_int(10).pow(places), rounding), places)
 }
 
 // Writes a percentage with this many places, such as "12.5%".
 pub fn Fraction.to_percent(self, places: Size, rounding: Round = :half_up) -> Text {
-  claim never panics except [wrong_gcd, "deep recursion"]
+  claim never panics except ["deep recursion"]
+  claim result.strip_suffix("%") is some(number)
+    and is_rounding_of(number, 100 * @top(), @bottom(), places, rounding)
 
-  "{@mul(Fraction.from_int(100)).to_fixed(places, rounding)}%"
+  units = @rounded_times(Integer.from_int(10).pow(places).mul_int(100), rounding)
+  with_point(units, places) + "%"
+}
+
+// Multiplies the fraction by `scale`, and rounds that to a whole number.
+fn Fraction.rounded_times(self, scale: Integer, rounding: Round) -> Integer {
+  @numerator.mul(scale).div_rounded(@denominator, rounding) else panic("a denominator isn't zero")
+}
+
+// Writes a whole number with a point before its last few digits, so that -125 becomes "-0.125".
+fn with_point(units: Integer, places: Size) -> Text {
+  claim numerals.read_units(result, places) == units.value()
+
+  var digits = units.magnitude.decimal().pad_start(places + 1, '0')
+  proof {
+    plain = decimal(units.magnitude.value())
+    decimal_back(units.magnitude.value())
+    numerals.leading_zeros_add_nothing(places + 1 - plain.char_count(), plain)
+  }
+
+  spec padded = digits
+  prove numerals.are_digits(padded)
+  prove value_of_digits(padded, 10) == units.magnitude.value()
+
+  if places > 0 { digits.insert(digits.size - places, ".") }
+  prove numerals.without_point(digits, places) is some(bare) and bare == padded
+  if units.negative { "-{digits}" } else { digits }
 }
 
 // Claims have only whole numbers, so they compare fractions by cross-multiplying.

@@ -57,6 +57,13 @@ test "decimal text is rounded once, from the exact value" {
   expect over(-2, 3).to_percent(0, :down) == "-66%"
 }
 
+test "text keeps the sign and the digits of a fraction that's too long for Ints" {
+  long = ratio(Integer.from_int(10).pow(20).add_int(1), Integer.from_int(10).pow(20).neg())
+  expect "{long}" == "-100000000000000000001/100000000000000000000"
+  expect long.to_fixed(21) == "-1.000000000000000000010"
+  expect long.to_percent(17, :floor) == "-100.00000000000000001%"
+}
+
 type Positive = Int where it > 0
 type Places = Int where 0 <= it <= 6
 
