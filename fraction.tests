@@ -1,3 +1,4 @@
+import random
 import ./helpers { over }
 
 type NonZero = Int where it != 0
@@ -90,6 +91,24 @@ test "decimal text rounds as an Int's division does" (
 test "a float is the nearest one" (n: i32, d: u32) {
   // Both numbers are exact as floats, so their division only rounds once.
   expect over(n, Int(d) + 1).to_float() == F64(n) / (F64(d) + 1.0)
+}
+
+// The exact distance to a float that's a whole multiple of 2^-200.
+fn distance(from: Fraction, to: F64) -> Fraction {
+  scaled = Integer.from_float(to * F64(2).powi(200)) else panic("the float is finite")
+  gap = from.sub(ratio(scaled, Integer.from_int(2).pow(200)))
+  if gap.sign() < 0 { gap.neg() } else { gap }
+}
+
+test "a float is the nearest one, even if the terms aren't exact as floats" (seed: u64) {
+  var rng = random.new(seed), x = over(each(1, -1), 1)
+  for _ in 0..2 {
+    x = x.mul(over(1 + rng.below(Int.max_value()), 1 + rng.below(Int.max_value())))
+    float = x.to_float()
+    for neighbor in [float.bits() - 1, float.bits() + 1] {
+      expect distance(x, float).compare(distance(x, F64.from_bits(neighbor))) <= 0
+    }
+  }
 }
 
 test "a fraction whose terms are too long for floats still has one" {
