@@ -44,6 +44,9 @@ fn only(rows: [Row], group: Int) -> List<Row> { rows.filter(row => row.0 == grou
 fn events(rows: [Row]) -> Int { rows.sum(row => Int(row.1)) }
 fn size(rows: [Row]) -> Int { rows.sum(row => Int(row.2)) }
 
+// The groups that have any counts, in the order that they were first counted.
+fn counted_groups(rows: [Row]) -> List<Int> { groups(rows.filter(row => row.1 > 0 or row.2 > 0)) }
+
 fn value(rows: [Row]) -> Exactly? {
   if size(rows) == 0 { none } else { over(events(rows), size(rows)) }
 }
@@ -78,8 +81,7 @@ fn check_comparison(before: [Row], after: [Row]) -> Bool {
     mix = mix.plus(own_mix)
   }
 
-  counted = (before + after).filter(row => row.1 > 0 or row.2 > 0)
-  expect actual.groups.map(change => change.group) == groups(counted)
+  expect actual.groups.map(change => change.group) == counted_groups(before + after)
   expect within.matches(actual.within) and mix.matches(actual.mix)
   expect actual.within.add(actual.mix) == actual.difference
   expect actual.after.sub(actual.before) == actual.difference
@@ -211,6 +213,22 @@ test "many groups and large counts agree with the model" (seed: u64) {
   check_reweighting(before, standard, before[0].0)
   expect rate_of(before).reweighted(rate_of(before).sizes()) == rate_of(before).value()
   _ = check_comparison(before, after)
+}
+
+test "each call lists groups in the order that they were first counted" (seed: u64) {
+  var rng = random.new(seed)
+  (first, second) = (random_rows(edit rng), random_rows(edit rng))
+  rows = first + second
+  (both, order) = (rate_of(rows), counted_groups(rows))
+  expect both.groups.keys() == order and both.sizes().keys() == order
+  expect rate_of(first).plus(rate_of(second)).groups.keys() == order
+  expect rates.pool([rate_of(first), rate_of(second)]).groups.keys() == order
+  expect both.minus(rate_of(first)).groups.keys()
+    == order.filter(group => groups(second).has(group))
+  expect both.without(order[0]).groups.keys() == order[1..]
+  expect both.filter(group => group % 3 > 0).groups.keys() == order.filter(group => group % 3 > 0)
+  expect both.regroup(group => group % 7).groups.keys()
+    == counted_groups(rows.map(row => (row.0 % 7, row.1, row.2)))
 }
 
 test "counts at the ends of an Int agree with the model" {
