@@ -66,7 +66,7 @@ one of them stayed exactly level.
 **Counting**
 - A rate holds exactly the counts that it was given, and its total is the sum of its groups. It's
   undefined exactly when its denominator is 0.
-- Pooling adds the counts exactly, with the same result in any order.
+- Pooling adds the counts exactly, and the results of pooling in any two orders are `==`.
 - `regroup` keeps the total, and gives each coarser group the sum of its groups' counts.
 - `minus` takes exactly the subgroup's counts away. `filter` and `without` drop just the groups that
   you ask them to, and leave the others' counts as they were.
@@ -85,7 +85,8 @@ one of them stayed exactly level.
   parts add up to `within` and to `mix`.
 - `within` is only positive if some group's rate rose, and only negative if one fell. `mix` is 0 if
   no group's share changed.
-- `is_reversal` is true for every reversal, and for nothing else.
+- `is_reversal` is true for every reversal as it's defined above, and for nothing else. When it's
+  true, the total did move, and `within` doesn't go the same way.
 
 **Fractions**
 - Their arithmetic and their `compare` are exact.

@@ -120,6 +120,11 @@ pub fn compare<Group: Key + Copy + Owned>(
       == (falls_while_groups_rise(before, after) or falls_while_groups_rise(after, before))
   }
 
+  // So a flagged comparison never says that the groups went the total's way.
+  claim if succeeds and result.is_reversal {
+    result.difference.top() != 0 and result.within.top() * result.difference.top() <= 0
+  }
+
   rate_before = before.value() else fail :undefined
   rate_after = after.value() else fail :undefined
   total = Sides { before: before.total, after: after.total }

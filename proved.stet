@@ -16,6 +16,12 @@ fn pooled_counts(all: [Rate<Text>], group: Text) -> (rates.Counts, rates.Counts)
   (pooled.counts(group), pooled.total)
 }
 
+// The two pools are `==` as well, though they may list their groups in different orders.
+pub proof fn pools_are_equal(a: [Rate<Text>], b: [Rate<Text>]) {
+  require is_permutation(a, b)
+  claim if rates.pool(a) returns one and rates.pool(b) returns other { one == other }
+}
+
 // The check that a user writes, with `==`, holds of every comparison.
 pub fn parts_equal_the_whole(before: Rate<Text>, after: Rate<Text>) -> Bool
     fails rates.CompareError<Text> {
