@@ -7,6 +7,9 @@ The spec leaves these open. Each has the answer that the package gives today.
   return can be counted before its order is. Like 0 out of 0, 3 out of 0 has no value.
 - **What is "reduced by a subgroup"?** Subtracting the subgroup's counts, group by group. Whole
   groups can be left out too.
+- **Should a subgroup be refused if what's left is over 100%?** It isn't, since a numerator may be the
+  larger. So 9 out of 10, less 0 out of 8, is 9 out of 2. For a true proportion that subgroup can't
+  exist, but refusing it would take a separate kind of rate.
 - **What if I reweight June to May's sizes, and May had no orders in one of June's groups?** It's
   refused, even if May had returns there. To leave the group out, use `without` or give it a size of
   0. The alternative is to drop it unasked, however much of June it is.
@@ -18,7 +21,9 @@ The spec leaves these open. Each has the answer that the package gives today.
   total but has neither a rate nor a size, so it fits neither part.
 - **Which groups count as "every group" for the flag?** Those with a rate on both sides, and there
   has to be at least one. A group or a total that stays exactly level hasn't moved, so then there's
-  no flag.
+  no flag. So one tiny group that's 0 out of 1 on both sides turns the flag off, and one tiny shared
+  group can turn it on when all the others appear or vanish. The alternatives are to ignore level
+  groups, and to flag only if both sides have the same groups.
 
 ## Rules that must always hold
 1. Pooling gives me exactly the sum of my counts, in whatever order I pool them. So does merging

@@ -106,14 +106,20 @@ one of them stayed exactly level.
   Euclid's algorithm. Each of its answers is also checked at run time to be a common divisor, so a
   wrong one could cause a panic or leave a fraction unreduced, but couldn't change its value.
 - They don't cover running out of memory, stack or time. A sum of n groups recurses log2(n) deep.
+  Nothing limits `places`, so limit one that comes from outside.
 - Each is checked with Int or Text groups. Those of `filter` and `regroup` are for a closure that
-  looks its answer up in any table, and not for one that panics or has effects. To have a claim
-  proved for your own types, state it on a function of yours that makes the call.
+  looks its answer up in any table, and not for one that panics or has effects.
+- To have a claim about counts proved for your own types, state it on a function of yours that makes
+  the call. The claims marked †, and the formulas for reweighting and for a group's parts, use terms
+  that are private to this package, so you can't restate those.
+- A program that says `must not panic` can't compare or reweight, because of the check on `gcd`. One
+  that says `must only panic explicitly` can.
 
 These are only tested, by examples or against a plain model: the order in which groups are listed,
-that swapping a comparison's sides only changes the signs of its parts, a fraction's float,
-and the wording of errors. [tests/model.tests](tests/model.tests) also checks the answers
-independently of the claims, with up to 40 groups and with counts up to the largest Int.
+that swapping a comparison's sides only changes the signs of its parts, a fraction's float, that its
+decimal text has no extra zeros in front, that pooling takes linear time, and the wording of errors.
+[tests/model.tests](tests/model.tests) also checks the answers independently of the claims, with up
+to 40 groups and with counts up to the largest Int.
 
 ## Speed
 Counting and pooling take constant time for each group. Keep a running total with `add_all`, since
