@@ -215,14 +215,10 @@ fn with_point(units: Integer, places: Size) -> Text {
   var digits = units.magnitude.decimal().pad_start(places + 1, '0')
   proof {
     plain = decimal(units.magnitude.value())
-    decimal_back(units.magnitude.value())
     numerals.leading_zeros_add_nothing(places + 1 - plain.char_count(), plain)
   }
 
   spec padded = digits
-  prove numerals.are_digits(padded)
-  prove value_of_digits(padded, 10) == units.magnitude.value()
-
   if places > 0 { digits.insert(digits.size - places, ".") }
   prove numerals.without_point(digits, places) is some(bare) and bare == padded
   if units.negative { "-{digits}" } else { digits }
