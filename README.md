@@ -110,10 +110,10 @@ one of them stayed exactly level.
 - Each is checked with Int or Text groups. Those of `filter` and `regroup` are for a closure that
   looks its answer up in any table, and not for one that panics or has effects.
 - To have a claim about counts proved for your own types, state it on a function of yours that makes
-  the call. The claims marked †, and the formulas for reweighting and for a group's parts, use terms
-  that are private to this package, so you can't restate those.
-- A program that says `must not panic` can't compare or reweight, because of the check on `gcd`. One
-  that says `must only panic explicitly` can.
+  the call. The claims marked †, and those about a weighted mean, a group's parts or decimal text,
+  use terms that are private to this package, so you can't restate them.
+- A program that says `must not panic` can't make calls that reduce a fraction, such as `compare` and
+  `reweighted`, because of the check on `gcd`. One that says `must only panic explicitly` can.
 
 These are only tested, by examples or against a plain model: the order in which groups are listed,
 that swapping a comparison's sides only changes the signs of its parts, a fraction's float, that its
