@@ -1,29 +1,7 @@
 # Notes
 
 ## Open questions
-The spec leaves these open. Each has the answer that the package gives today.
-
-- **Can a numerator be larger than its denominator?** Yes. Visits per patient is a rate too, and a
-  return can be counted before its order is. Like 0 out of 0, 3 out of 0 has no value.
-- **What is "reduced by a subgroup"?** Subtracting the subgroup's counts, group by group. Whole
-  groups can be left out too.
-- **Should a subgroup be refused if what's left is over 100%?** It isn't, since a numerator may be the
-  larger. So 9 out of 10, less 0 out of 8, is 9 out of 2. For a true proportion that subgroup can't
-  exist, but refusing it would take a separate kind of rate.
-- **What if I reweight June to May's sizes, and May had no orders in one of June's groups?** It's
-  refused, even if May had returns there. To leave the group out, use `without` or give it a size of
-  0. The alternative is to drop it unasked, however much of June it is.
-- **Which of the ways to split a difference is meant?** Kitagawa's, which averages the two sides. It
-  leaves no third "interaction" part, and swapping the sides only changes the signs.
-- **Which part does a group that appears or vanishes belong to?** The mix. Its size changed, and it
-  has no rate on one side, so no change within it was seen.
-- **What if a group is 3 out of 0 in a comparison?** The comparison is refused. That group moves the
-  total but has neither a rate nor a size, so it fits neither part.
-- **Which groups count as "every group" for the flag?** Those with a rate on both sides, and there
-  has to be at least one. A group or a total that stays exactly level hasn't moved, so then there's
-  no flag. So one tiny group that's 0 out of 1 on both sides turns the flag off, and one tiny shared
-  group can turn it on when all the others appear or vanish. The alternatives are to ignore level
-  groups, and to flag only if both sides have the same groups.
+None.
 
 ## Rules that must always hold
 1. Pooling gives me exactly the sum of my counts, in whatever order I pool them. So does merging
@@ -38,11 +16,44 @@ The spec leaves these open. Each has the answer that the package gives today.
 7. I'm told whenever every group moves one way and the total moves the other, and only then.
 8. Two fractions are `==` just when they're the same number.
 9. No counts crash my program. A call that refuses them gives me a true reason.
+10. A breakdown's three parts add up exactly to the difference, and so do its causes. Groups add up
+    to their section, and sections to the totals. However I choose sections, within is the plain
+    comparison's, and inside plus between is its mix.
+11. One kind of mix is never reported as the other. A section whose share didn't change has no
+    between, and a group whose local share didn't change has no inside.
+12. Swapping the sides only changes the sign of each part.
 
 ## Other rules
+- A numerator may exceed its denominator, also after a subgroup is taken away: 9 out of 10, less 0
+  out of 8, is 9 out of 2. Like 0 out of 0, 3 out of 0 has no value.
+- "Reduced by a subgroup" means subtracting its counts, group by group.
+- Reweighting June to May's sizes is refused if May had no orders in one of June's groups, even if
+  it had returns there. To leave the group out, use `without` or give it a size of 0.
+- A difference is split in Kitagawa's way, and a group that appears or vanishes belongs to the mix.
+- A comparison is refused if a group is like 3 out of 0.
+- A flag goes by the groups that have a rate on both sides, and there has to be at least one. A
+  level group or a level total turns it off, however small the group. One shared group can raise
+  it, though all the others appear or vanish.
 - A group that's 0 out of 0 is the same as one that was never counted, and isn't listed.
 - Groups are listed in the order that they were first counted. `==` ignores that order.
 - An `add` or an `add_all` that fails changes nothing.
 - Decimal text rounds halves away from zero unless the caller chooses another rounding, and what
   rounds to zero has no minus sign. Each number is rounded by itself, so printed parts can miss the
   printed whole by one in the last place.
+
+A breakdown by section:
+- A section's share is its denominator over the total one, and a group's local share is its
+  denominator over its section's. A rate or a local share that's undefined on one side takes the
+  other side's value.
+- A group's inside is its section's mean share × the change in its local share × (its mean rate −
+  its section's mean rate). A section's rate is that of its pooled counts.
+- A section's between is the change in its share × (its typical rate − the mean overall rate). Its
+  typical rate adds up each of its groups' mean rate × mean local share.
+- Each section is listed once. Groups keep the plain comparison's order, and sections go by their
+  first group.
+- The causes are every within, inside and between that isn't exactly 0, the largest first, whatever
+  its sign. Ties go section by section, its between first, then group by group, within before inside.
+- There's a flag for the plain comparison, one for the rates merged into sections, and one for each
+  section's own groups. A section that appears or vanishes isn't flagged.
+- It's refused just when the plain comparison is, for the same reason.
+- It has to be usable on 100,000 groups, in few sections or many.
