@@ -142,40 +142,31 @@ pub fn compare<Group: Key + Copy + Owned>(
   parts = add_up(groups, proof_only(total))
   difference = split.effect(total, total)
   proof split.parts_make_the_whole(difference, parts, total.effect_on(total), total.scale())
+  proof pairs_show_reversal(before, after, pairs)
   Comparison {
     before: rate_before,
     after: rate_after,
     difference,
     within: parts.within,
     mix: parts.mix,
-    is_reversal: hides_a_rise(before, after) or hides_a_rise(after, before),
+    is_reversal: split.is_reversal(pairs.values(), total),
     groups,
   }
 }
 
-// Whether a fall in the total hides a rise in every group.
-fn hides_a_rise<Group: Key + Copy + Owned>(from: Rate<Group>, to: Rate<Group>) -> Bool {
-  claim result == falls_while_groups_rise(from, to)
-
-  var has_rise = false
-  for group, counts in from.groups {
-    invariant has_rise == any key: Group {
-      not _rest.has(key) and from.counts(key).is_below(to.counts(key))
-    }
-
-    invariant every key: Group {
-      _rest.has(key)
-        or not sides_of(key, from, to).has_both_rates()
-        or from.counts(key).is_below(to.counts(key))
-    }
-
-    later = to.counts(group)
-    if counts.denominator == 0 or later.denominator == 0 { continue }
-    if not counts.is_lower_than(later) { return false }
-    has_rise = true
+// Asking the paired groups about a reversal is as good as asking every possible group.
+proof fn pairs_show_reversal<Group: Key + Copy + Owned>(
+  before: Rate<Group>,
+  after: Rate<Group>,
+  pairs: Map<Group, Sides>,
+) {
+  require every group: Group {
+    pairs.has(group) == (before.groups.has(group) or after.groups.has(group))
   }
 
-  has_rise and to.total.is_lower_than(from.total)
+  require every group, sides in pairs { sides == sides_of(group, before, after) }
+  claim Sides { before: before.total, after: after.total }.goes_against(pairs.values())
+    == (falls_while_groups_rise(before, after) or falls_while_groups_rise(after, before))
 }
 
 // Returns the counts on both sides, for each group that either side has.

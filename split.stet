@@ -58,6 +58,21 @@ pub fn effect(group: Sides, total: Sides) -> Fraction {
   fraction.ratio(gained.sub(lost), product(total.before.denominator, total.after.denominator))
 }
 
+// Whether every group that has both rates moves one way, and their total moves the other.
+pub fn is_reversal(groups: [Sides], total: Sides) -> Bool {
+  claim result == total.goes_against(groups)
+
+  overall = total.direction()
+  overall != 0
+    and groups.any(group => group.has_both_rates())
+    and groups.all(group => not group.has_both_rates() or group.direction() == -overall)
+}
+
+// Returns 1 if the rate rose, -1 if it fell, and 0 if it's level or undefined on a side.
+fn Sides.direction(self) -> Int {
+  if @before.is_lower_than(@after) { 1 } else if @after.is_lower_than(@before) { -1 } else { 0 }
+}
+
 pub fn Parts.add(self, other: Parts) -> Parts {
   claim result.within.is_sum_of(@within, other.within) and result.mix.is_sum_of(@mix, other.mix)
   claim if @within.top() >= 0 and other.within.top() >= 0 { result.within.top() >= 0 }
@@ -102,6 +117,21 @@ pub spec fn Sides.keeps_rate(self) -> Bool {
 
 pub spec fn Sides.keeps_share_of(self, total: Sides) -> Bool {
   @after.denominator * total.before.denominator == @before.denominator * total.after.denominator
+}
+
+// Whether this total moves one way, though some group moves the other, and so does every group that
+// has both rates.
+pub spec fn Sides.goes_against(self, groups: [Sides]) -> Bool {
+  all_rise = every group in groups {
+    if group.has_both_rates() { group.before.is_below(group.after) }
+  }
+
+  all_fall = every group in groups {
+    if group.has_both_rates() { group.after.is_below(group.before) }
+  }
+
+  (any group in groups { group.has_both_rates() })
+    and ((all_rise and @after.is_below(@before)) or (all_fall and @before.is_below(@after)))
 }
 
 // Whether the parts are those of the formulas at the top of this file. A group that has a rate on
