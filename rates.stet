@@ -6,11 +6,12 @@ pub module
 // Every guard in the package has to be proved, including those of code that's added later.
 must only panic explicitly
 
-part reweighting, comparing
+part reweighting, comparing, breakdown
 
 import big { Integer }
 import ./counts as counting
 import ./fraction
+import ./mixes
 import ./rationals { Rational, quotient, sum_of, whole }
 import ./split { Parts, Sides }
 

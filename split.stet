@@ -73,6 +73,20 @@ fn Sides.direction(self) -> Int {
   if @before.is_lower_than(@after) { 1 } else if @after.is_lower_than(@before) { -1 } else { 0 }
 }
 
+// Adds up the groups' counts on each side. They have to fit, as those of one rate's groups do.
+pub fn pool(groups: [Sides]) -> Sides {
+  Sides {
+    before: Counts {
+      numerator: groups.sum(group => group.before.numerator),
+      denominator: groups.sum(group => group.before.denominator),
+    },
+    after: Counts {
+      numerator: groups.sum(group => group.after.numerator),
+      denominator: groups.sum(group => group.after.denominator),
+    },
+  }
+}
+
 pub fn Parts.add(self, other: Parts) -> Parts {
   claim result.within.is_sum_of(@within, other.within) and result.mix.is_sum_of(@mix, other.mix)
   claim if @within.top() >= 0 and other.within.top() >= 0 { result.within.top() >= 0 }
@@ -88,6 +102,8 @@ pub fn Sides.has_both_rates(self) -> Bool {
   @before.denominator > 0 and @after.denominator > 0
 }
 
+pub fn Sides.has_a_rate(self) -> Bool { @before.denominator > 0 or @after.denominator > 0 }
+
 // Counts such as 3 out of 0 move the total but have neither a rate nor a share, so fit neither
 // part.
 pub fn Sides.can_be_split(self) -> Bool {
@@ -96,7 +112,7 @@ pub fn Sides.can_be_split(self) -> Bool {
   (@before.denominator > 0 or @before.is_zero()) and (@after.denominator > 0 or @after.is_zero())
 }
 
-fn product(a: Int, b: Int) -> Integer {
+pub fn product(a: Int, b: Int) -> Integer {
   claim result.value() == a * b
 
   Integer.from_i128(i128(a) * b)
