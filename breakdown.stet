@@ -27,6 +27,9 @@ pub type Breakdown<Group: Owned, Section: Owned> {
 
   // In the order of their first groups in the plain comparison.
   pub readonly sections: List<SectionChange<Group, Section>>,
+
+  // Every group's and section's own part that isn't 0. The largest is first, whatever its sign.
+  pub readonly causes: List<Cause<Group, Section>>,
 }
 
 // One section's pooled counts, and what it contributes to each of the breakdown's parts.
@@ -76,6 +79,7 @@ pub fn break_down<Group: Key + Copy + Owned, Section: Key + Copy + Owned>(
     between: fraction.sum(sections.map(section => section.between)),
     is_reversal: split.is_reversal(pairs.values(), total),
     is_merged_reversal: split.is_reversal(sections.map(section => section.sides()), total),
+    causes: ranked_causes(sections),
     sections,
   }
 }

@@ -177,6 +177,12 @@ pub fn Fraction.compare(self, other: Fraction) -> Int {
   @numerator.mul(other.denominator).compare(other.numerator.mul(@denominator))
 }
 
+// Whether this fraction is further from 0 than the other.
+internal fn Fraction.is_larger_than(self, other: Fraction) -> Bool {
+  @numerator.mul(other.denominator).magnitude.compare(other.numerator.mul(@denominator).magnitude)
+    > 0
+}
+
 // Returns the nearest float. That's an infinity if the fraction is beyond every finite one, which
 // no rate or difference is.
 pub fn Fraction.to_float(self) -> F64 {
