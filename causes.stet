@@ -20,8 +20,16 @@ fn ranked_causes<Group: Copy + Owned, Section: Copy + Owned>(
 ) -> List<Cause<Group, Section>> {
   var causes = sections.flat_map(section => section.causes())
   causes.retain(cause => cause.amount.sign() != 0)
-  causes.sort_with((a, b) => a.amount.is_larger_than(b.amount))
-  causes
+
+  // A between is as long as all of its section's groups together, and the sort may compare it with
+  // every other cause. So it goes by rough sizes, and only reads the amounts where those are equal.
+  var sized = causes.map(cause => (cause.amount.rough_size(), cause))
+  sized.sort_with(((a_size, a), (b_size, b)) => {
+    order = a_size.compare(b_size)
+    order > 0 or (order == 0 and a.amount.is_larger_than(b.amount))
+  })
+
+  sized.map(((_, cause)) => cause)
 }
 
 // Lists the section's between, and then each group's within and inside.

@@ -183,6 +183,12 @@ internal fn Fraction.is_larger_than(self, other: Fraction) -> Bool {
     > 0
 }
 
+// Returns the distance from 0 in whole units of 2^-128. It's short, even if the fraction's terms
+// are long.
+internal fn Fraction.rough_size(self) -> Integer {
+  @rounded_times(Integer.from_int(1).shl(128), :down).abs()
+}
+
 // Returns the nearest float. That's an infinity if the fraction is beyond every finite one, which
 // no rate or difference is.
 pub fn Fraction.to_float(self) -> F64 {
