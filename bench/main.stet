@@ -30,5 +30,11 @@ fn main() -> u8 {
   timed("plus, then minus", () => "{before.plus(after).minus(before).total}")
   timed("reweighted", () => after.reweighted(before.sizes()).to_fixed(9))
   timed("compare", () => rates.compare(before, after).within.to_fixed(9))
+  for sections in [1, 2, 10, 1_000, groups.ceil_div(2), groups] {
+    timed("break_down into {sections}", () => {
+      rates.break_down(before, after, group => group % sections).within.to_fixed(9)
+    })
+  }
+
   0
 }

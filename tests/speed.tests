@@ -1,5 +1,5 @@
 // Keeps each way of pooling linear. These would run out of time if a batch cost as much as all the
-// groups that came before it.
+// groups that came before it. The last one does the same for a breakdown's sections.
 import rates { Rate }
 
 const customers = 300_000
@@ -35,4 +35,13 @@ test "running totals in a Map take in many small batches" {
   }
 
   expect by_region.map((_, rate) => rate.total.denominator) == [customers, customers]
+}
+
+test "100,000 groups are broken down, in few sections or many" {
+  sections = each(2, 50_000)
+  before = Rate<Int>.of(List.filled_by(100_000, group => (group, group % 7, 10 + group % 97)))
+  after = Rate<Int>.of(List.filled_by(100_000, group => (group, group % 11, 10 + group % 89)))
+  change = rates.break_down(before, after, group => group % sections)
+  expect change.sections.size == sections
+  expect change.within.add(change.inside).add(change.between) == change.difference
 }
