@@ -89,11 +89,132 @@ fn check_comparison(before: [Row], after: [Row]) -> Bool {
   swapped = rates.compare(rate_of(after), rate_of(before))
   expect swapped.within == actual.within.neg() and swapped.mix == actual.mix.neg()
 
+  expect actual.is_reversal == reverses(before, after)
+  actual.is_reversal
+}
+
+fn reverses(before: [Row], after: [Row]) -> Bool {
   moves =
     groups(before + after).filter_map(group => direction(only(before, group), only(after, group)))
-  overall = direction(before, after) else panic("both totals are defined")
-  expect actual.is_reversal == (not moves.is_empty() and moves.all(move => move * overall == -1))
-  actual.is_reversal
+  overall = direction(before, after) else return false
+  not moves.is_empty() and moves.all(move => move * overall == -1)
+}
+
+// Some of the rows on each side: a group's, a section's or all of them.
+data Both { before: List<Row>, after: List<Row> }
+
+// How a rate or a share moved. If it's undefined on one side, it takes the other side's value.
+data Move { mean: Exactly, change: Exactly }
+
+fn moved(before: Exactly?, after: Exactly?) -> Move {
+  from = (before else after) else panic("a listed group has a denominator on one side")
+  to = after else from
+  Move { mean: mean(from, to), change: to.minus(from) }
+}
+
+fn portion(part: [Row], whole: [Row]) -> Exactly? {
+  if size(whole) == 0 { none } else { over(size(part), size(whole)) }
+}
+
+fn Both.rate(self) -> Move { moved(value(@before), value(@after)) }
+
+fn Both.share_of(self, whole: Both) -> Move {
+  moved(portion(@before, whole.before), portion(@after, whole.after))
+}
+
+fn Both.only(self, kept: [Int]) -> Both {
+  Both {
+    before: @before.filter(row => kept.has(row.0)),
+    after: @after.filter(row => kept.has(row.0)),
+  }
+}
+
+fn Both.has_counts(self, before: rates.Counts, after: rates.Counts) -> Bool {
+  [before.numerator, before.denominator, after.numerator, after.denominator]
+    == [events(@before), size(@before), events(@after), size(@after)]
+}
+
+fn total(amounts: [Fraction]) -> Fraction {
+  var sum = Fraction.from_int(0)
+  for amount in amounts { sum = sum.add(amount) }
+  sum
+}
+
+fn check_section(actual: rates.SectionChange<Int, Int>, members: [Int], all: Both) {
+  section = all.only(members)
+  expect actual.groups.map(listed => listed.group) == members
+  expect section.has_counts(actual.before, actual.after)
+  expect actual.is_reversal == reverses(section.before, section.after)
+
+  var typical = over(0, 1)
+  for listed in actual.groups {
+    group = all.only([listed.group])
+    (rate, local) = (group.rate(), group.share_of(section))
+    excess = rate.mean.minus(section.rate().mean)
+    expect group.has_counts(listed.before, listed.after)
+    expect rate.change.times(group.share_of(all).mean).matches(listed.within)
+    expect section.share_of(all).mean.times(local.change).times(excess).matches(listed.inside)
+    typical = typical.plus(rate.mean.times(local.mean))
+  }
+
+  expect section.share_of(all).change.times(typical.minus(all.rate().mean)).matches(actual.between)
+  expect total(actual.groups.map(listed => listed.within)) == actual.within
+  expect total(actual.groups.map(listed => listed.inside)) == actual.inside
+}
+
+// Ranks the causes by putting each one in after all of those that are at least as large.
+fn check_causes(actual: rates.Breakdown<Int, Int>) {
+  var ranked = List<rates.Cause<Int, Int>>(), sizes = List<Fraction>()
+  for listed in actual.sections {
+    var parts: List<(rates.CauseKind, Int?, Fraction)> = [(:between, none, listed.between)]
+    for member in listed.groups {
+      parts += [(:within, member.group, member.within), (:inside, member.group, member.inside)]
+    }
+
+    for (kind, group, amount) in parts.filter(part => part.2 != Fraction.from_int(0)) {
+      own_size = if amount.sign() < 0 { amount.neg() } else { amount }
+      at = sizes.count(other => other.compare(own_size) >= 0)
+      sizes.push(own_size)
+      ranked.insert(at, rates.Cause { kind, section: listed.section, group, amount })
+    }
+  }
+
+  expect actual.causes == ranked
+  expect total(actual.causes.map(cause => cause.amount)) == actual.difference
+}
+
+// `labels` has each group's section.
+fn check_breakdown(before: [Row], after: [Row], labels: [Int]) -> rates.Breakdown<Int, Int> {
+  actual = rates.break_down(rate_of(before), rate_of(after), group => labels[group])
+  plain = rates.compare(rate_of(before), rate_of(after))
+  expect (actual.before, actual.after, actual.difference)
+    == (plain.before, plain.after, plain.difference)
+  expect actual.within == plain.within and actual.inside.add(actual.between) == plain.mix
+  expect actual.is_reversal == reverses(before, after)
+  expect actual.is_merged_reversal == reverses(
+    before.map(row => (labels[row.0], row.1, row.2)),
+    after.map(row => (labels[row.0], row.1, row.2)),
+  )
+
+  order = counted_groups(before + after)
+  expect actual.sections.map(listed => listed.section)
+    == Set.of(order.map(group => labels[group])).keys()
+  for listed in actual.sections {
+    check_section(listed, order.filter(group => labels[group] == listed.section), Both {
+      before,
+      after,
+    })
+  }
+
+  expect total(actual.sections.map(listed => listed.within)) == actual.within
+  expect total(actual.sections.map(listed => listed.inside)) == actual.inside
+  expect total(actual.sections.map(listed => listed.between)) == actual.between
+  check_causes(actual)
+
+  swapped = rates.break_down(rate_of(after), rate_of(before), group => labels[group])
+  expect Set.of(swapped.causes.map(cause => rates.Cause { ..cause, amount: cause.amount.neg() }))
+    == Set.of(actual.causes)
+  actual
 }
 
 fn check_pooling(batches: [List<Row>]) {
@@ -175,8 +296,32 @@ test "comparing agrees with the model" (first: List<SmallRow>, second: List<Smal
   }
 }
 
-// Generated rows seldom make a reversal, so this tries a small world that has some.
-test "comparing agrees with the model on every pair of small tables" {
+// Five groups can make two sections that each have a mix of their own.
+type Member = Int where 0 <= it <= 4
+
+test "a breakdown agrees with the model, or is refused as the comparison is" (
+  first: List<(Member, Small, Small)>,
+  second: List<(Member, Small, Small)>,
+  sections: [Group; 5],
+) {
+  before = first.map(row => (Int(row.0), Int(row.1), Int(row.2)))
+  after = second.map(row => (Int(row.0), Int(row.1), Int(row.2)))
+  labels = sections.map(section => Int(section))
+  (from, to) = (rate_of(before), rate_of(after))
+  _ = rates.compare(from, to) catch reason {
+    _ = rates.break_down(from, to, group => labels[group]) catch same {
+      expect same == reason
+      return
+    }
+
+    panic("only the comparison was refused")
+  }
+
+  _ = check_breakdown(before, after, labels)
+}
+
+// Generated rows seldom make a reversal, so this is a small world that has some.
+fn small_tables() -> List<List<Row>> {
   cells: List<(Int, Int)> = [(0, 0), (0, 1), (1, 4), (1, 2), (3, 4), (1, 1)]
   var tables = List<List<Row>>()
   for x in cells {
@@ -185,8 +330,28 @@ test "comparing agrees with the model on every pair of small tables" {
     }
   }
 
+  tables
+}
+
+test "comparing agrees with the model on every pair of small tables" {
+  tables = small_tables()
   reversals = tables.sum(before => tables.count(after => check_comparison(before, after)))
   expect reversals > 0
+}
+
+test "a breakdown agrees with the model on every pair of small tables, as a third group appears" {
+  labels: [Int; 3] = each([0, 0, 0], [0, 0, 1], [0, 1, 1], [0, 1, 2])
+  var is_flagged = false
+  for before in small_tables() {
+    for after in small_tables() {
+      actual = check_breakdown(before, after + [(2, 0, 1)], labels)
+      if actual.is_merged_reversal or actual.sections.any(listed => listed.is_reversal) {
+        is_flagged = true
+      }
+    }
+  }
+
+  expect is_flagged
 }
 
 // A positive count of any length up to 56 bits, so that 120 of them still add up to an Int.
@@ -215,6 +380,13 @@ test "many groups and large counts agree with the model" (seed: u64) {
   _ = check_comparison(before, after)
 }
 
+test "a breakdown of many groups and large counts agrees with the model" (seed: u64) {
+  var rng = random.new(seed)
+  (before, after) = (random_rows(edit rng), random_rows(edit rng))
+  sections = 1 + rng.below(12)
+  _ = check_breakdown(before, after, List.filled_by(40, _ => rng.below(sections)))
+}
+
 test "each call lists groups in the order that they were first counted" (seed: u64) {
   var rng = random.new(seed)
   (first, second) = (random_rows(edit rng), random_rows(edit rng))
@@ -239,5 +411,7 @@ test "counts at the ends of an Int agree with the model" {
     [(0, most - 1, 1), (1, 1, most - 1)],
     [(0, most, most - 1), (1, 0, 1)],
   ]
-  _ = check_comparison(tables[each(0..4)], tables[each(0..4)])
+  (before, after) = (tables[each(0..4)], tables[each(0..4)])
+  _ = check_comparison(before, after)
+  _ = check_breakdown(before, after, [0, each(0, 1)])
 }
