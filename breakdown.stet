@@ -64,19 +64,58 @@ pub fn break_down<Group: Key + Copy + Owned, Section: Key + Copy + Owned>(
   after: Rate<Group>,
   section_of: fn(Group) -> Section,
 ) -> Breakdown<Group, Section> fails CompareError<Group> {
+  spec totals = Sides { before: before.total, after: after.total }
+
+  claim never panics except [fraction.wrong_gcd, "deep recursion"]
+  claim succeeds
+    == (totals.has_both_rates()
+      and every group: Group { sides_of(group, before, after).can_be_split() })
+  claim (fails :undefined) == (before.total.denominator == 0 or after.total.denominator == 0)
+  claim if fails :no_denominator(group) {
+    before.counts(group).lacks_denominator() or after.counts(group).lacks_denominator()
+  }
+
+  claim if succeeds {
+    result.before.is_ratio(before.total.numerator, before.total.denominator)
+      and result.after.is_ratio(after.total.numerator, after.total.denominator)
+      and result.difference.is_ratio(totals.effect_on(totals), totals.scale())
+  }
+
+  claim if succeeds and compare(before, after) returns plain {
+    are_sections_of(result.sections, plain.groups, section_of)
+      and result.is_reversal == plain.is_reversal
+  }
+
+  claim if succeeds {
+    every section in result.sections {
+      section.follows_from_groups(totals) and section.keeps_mixes_apart(totals)
+    }
+  }
+
+  claim if succeeds {
+    result.is_merged_reversal
+      == totals.goes_against(result.sections.map(section => section.sides()))
+  }
+
   rate_before = before.value() else fail :undefined
   rate_after = after.value() else fail :undefined
   total = Sides { before: before.total, after: after.total }
   pairs = pair_up(before, after)
-  by_section = group_changes(pairs, total).group_by(change => section_of(change.group))
-  sections = by_section.map((section, changes) => section_change(section, changes, total))
+  changes = group_changes(pairs, total)
+  prove if compare(before, after) returns plain { identical(plain.groups, changes) }
+  prove every i, change in changes { change.sides() == pairs.values()[i] }
+  prove every i, change in changes { change.sides() == sides_of(pairs.keys()[i], before, after) }
+  prove total.is_pool_of(changes.map(change => change.sides()))
+  sections = section_changes(changes, total, section_of)
+    else panic("each group has a rate, and their counts fit since the total does")
+  proof pairs_show_reversal(before, after, pairs)
   Breakdown {
     before: rate_before,
     after: rate_after,
     difference: split.effect(total, total),
-    within: fraction.sum(sections.map(section => section.within)),
-    inside: fraction.sum(sections.map(section => section.inside)),
-    between: fraction.sum(sections.map(section => section.between)),
+    within: fraction.sum_by(sections, section => section.within),
+    inside: fraction.sum_by(sections, section => section.inside),
+    between: fraction.sum_by(sections, section => section.between),
     is_reversal: split.is_reversal(pairs.values(), total),
     is_merged_reversal: split.is_reversal(sections.map(section => section.sides()), total),
     causes: ranked_causes(sections),
@@ -84,31 +123,137 @@ pub fn break_down<Group: Key + Copy + Owned, Section: Key + Copy + Owned>(
   }
 }
 
-fn section_change<Group: Copy + Owned, Section: Copy + Owned>(
+// Sorts the groups into sections. It's none if a group has no rate at all or a section's counts
+// don't fit, which can't happen with a comparison's groups.
+fn section_changes<Group: Key + Copy + Owned, Section: Key + Copy + Owned>(
+  changes: [GroupChange<Group>],
+  total: Sides,
+  section_of: fn(Group) -> Section,
+) -> List<SectionChange<Group, Section>>? {
+  claim if are_from_rates(changes, total) { result is not none }
+  claim if result is some(sections) { are_sections_of(sections, changes, section_of) }
+  claim if result is some(sections) {
+    every section in sections {
+      section.follows_from_groups(total) and section.keeps_mixes_apart(total)
+    }
+  }
+
+  by_section = changes.group_by(change => section_of(change.group))
+  var sections = List<SectionChange<Group, Section>>()
+  for section, members in by_section {
+    invariant sections.size == by_section.size - _rest.size()
+    invariant every i, listed in sections {
+      listed.section == by_section.keys()[i] and listed.lists(by_section.values()[i])
+    }
+
+    invariant every listed in sections {
+      listed.follows_from_groups(total) and listed.keeps_mixes_apart(total)
+    }
+
+    prove members == changes.filter(change => section_of(change.group) == section)
+    prove if are_from_rates(changes, total) { are_from_rates(members, total) }
+    sections.push(try section_change(section, members, total))
+  }
+
+  sections
+}
+
+fn section_change<Group: Key + Copy + Owned, Section: Key + Copy + Owned>(
   section: Section,
   changes: [GroupChange<Group>],
   total: Sides,
-) -> SectionChange<Group, Section> {
-  members = changes.map(change => change.sides())
-  pooled = split.pool(members)
-  groups = changes.map(change => LocalChange {
-    group: change.group,
-    before: change.before,
-    after: change.after,
-    within: change.within,
-    inside: mixes.inside(change.sides(), pooled, total),
-  })
+) -> SectionChange<Group, Section>? {
+  claim if changes.size > 0 and are_from_rates(changes, total) { result is not none }
+  claim if result is some(made) { made.section == section and made.lists(changes) }
+  claim if result is some(made) {
+    made.follows_from_groups(total) and made.keeps_mixes_apart(total)
+  }
 
+  members = changes.map(change => change.sides())
+  pooled = try split.pool(members)
+  var groups = List<LocalChange<Group>>()
+  for at, change in changes {
+    invariant groups.size == at and every i, listed in groups { listed.restates(changes[i]) }
+    invariant every listed in groups {
+      mixes.is_inside(listed.inside, listed.sides(), pooled, total)
+    }
+
+    invariant every listed in groups {
+      if listed.sides().keeps_share_of(pooled) { listed.inside.top() == 0 }
+    }
+
+    GroupChange { group, before, after, within, .. } = change
+    inside = try mixes.inside(change.sides(), pooled, total)
+    groups.push(LocalChange { group, before, after, within, inside })
+  }
+
+  prove groups.map(group => group.sides()) == members
   SectionChange {
     section,
     before: pooled.before,
     after: pooled.after,
-    within: fraction.sum(groups.map(group => group.within)),
-    inside: fraction.sum(groups.map(group => group.inside)),
-    between: mixes.between(members, pooled, total),
+    within: fraction.sum_by(groups, group => group.within),
+    inside: fraction.sum_by(groups, group => group.inside),
+    between: try mixes.between(members, pooled, total),
     is_reversal: split.is_reversal(members, pooled),
     groups,
   }
 }
 
 fn SectionChange.sides(self) -> Sides { Sides { before: @before, after: @after } }
+fn LocalChange.sides(self) -> Sides { Sides { before: @before, after: @after } }
+
+// Whether these could be some of the groups of a comparison.
+spec fn are_from_rates<Group: Owned>(changes: [GroupChange<Group>], total: Sides) -> Bool {
+  total.has_both_rates()
+    and (every change in changes { change.sides().has_a_rate() })
+    and split.can_be_pooled(changes.map(change => change.sides()))
+}
+
+// Whether each of the groups' sections is listed once, with just its own groups.
+spec fn are_sections_of<Group: Key + Copy + Owned, Section: Key + Copy + Owned>(
+  sections: [SectionChange<Group, Section>],
+  changes: [GroupChange<Group>],
+  section_of: fn(Group) -> Section,
+) -> Bool {
+  sections.all_distinct(listed => listed.section)
+    and (every change in changes {
+      any listed in sections { listed.section == section_of(change.group) }
+    })
+    and every listed in sections {
+      listed.groups.size > 0
+        and listed.lists(changes.filter(change => section_of(change.group) == listed.section))
+    }
+}
+
+// Whether the section has just these groups, in this order, with the same counts and `within`.
+spec fn SectionChange.lists<Group: Key + Copy + Owned, Section: Owned>(
+  self,
+  changes: [GroupChange<Group>],
+) -> Bool {
+  @groups.size == changes.size and every i, listed in @groups { listed.restates(changes[i]) }
+}
+
+spec fn LocalChange.restates<Group: Key + Copy + Owned>(self, plain: GroupChange<Group>) -> Bool {
+  @group == plain.group and @sides() == plain.sides() and @within == plain.within
+}
+
+// Whether the section's counts, parts and flag are the ones that its groups call for.
+spec fn SectionChange.follows_from_groups(self, total: Sides) -> Bool {
+  members = @groups.map(group => group.sides())
+  @sides().is_pool_of(members)
+    and (every group in @groups {
+      mixes.is_inside(group.inside, group.sides(), @sides(), total)
+    })
+    and @within.value().equals(sum_of(@groups, group => group.within.value()))
+    and @inside.value().equals(sum_of(@groups, group => group.inside.value()))
+    and mixes.is_between(@between, members, @sides(), total)
+    and @is_reversal == @sides().goes_against(members)
+}
+
+// Whether neither kind of mix is reported where there was no such change.
+spec fn SectionChange.keeps_mixes_apart(self, total: Sides) -> Bool {
+  (if @sides().keeps_share_of(total) { @between.top() == 0 }) and every group in @groups {
+    if group.sides().keeps_share_of(@sides()) { group.inside.top() == 0 }
+  }
+}

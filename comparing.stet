@@ -179,8 +179,7 @@ fn pair_up<Group: Key + Copy + Owned>(
   }
 
   claim every group, sides in result { sides == sides_of(group, before, after) }
-  claim result.values().sum(sides => sides.before.numerator) == before.total.numerator
-  claim result.values().sum(sides => sides.after.numerator) == after.total.numerator
+  claim Sides { before: before.total, after: after.total }.is_pool_of(result.values())
 
   var pairs = Map<Group, Sides>()
   for group, counts in before.groups {
@@ -197,6 +196,9 @@ fn pair_up<Group: Key + Copy + Owned>(
     invariant pairs.values().sum(sides => sides.before.numerator)
       == done.sum(each => each.numerator)
     invariant pairs.values().sum(sides => sides.after.numerator) == 0
+    invariant pairs.values().sum(sides => sides.before.denominator)
+      == done.sum(each => each.denominator)
+    invariant pairs.values().sum(sides => sides.after.denominator) == 0
 
     pairs.set(group, Sides { before: counts, after: counting.zero })
   }
@@ -215,6 +217,9 @@ fn pair_up<Group: Key + Copy + Owned>(
 
     invariant pairs.values().sum(sides => sides.before.numerator) == before.total.numerator
     invariant pairs.values().sum(sides => sides.after.numerator) == done.sum(each => each.numerator)
+    invariant pairs.values().sum(sides => sides.before.denominator) == before.total.denominator
+    invariant pairs.values().sum(sides => sides.after.denominator)
+      == done.sum(each => each.denominator)
 
     pairs.set(group, Sides { before: before.counts(group), after: counts })
   }

@@ -123,6 +123,24 @@ pub fn sum(terms: [Fraction]) -> Fraction {
   total
 }
 
+// Adds up each item's term.
+internal fn sum_by<T: Owned>(items: [T], term: pure fn(T) -> Fraction) -> Fraction {
+  claim result.value().equals(sum_of(items, item => term(item).value()))
+
+  terms = items.map(term)
+  total = sum(terms)
+  proof {
+    rationals.sums_agree(terms, each => each.value(), items, item => term(item).value())
+    rationals.equals_chain(
+      total.value(),
+      sum_of(terms, each => each.value()),
+      sum_of(items, item => term(item).value()),
+    )
+  }
+
+  total
+}
+
 pub fn Fraction.sub(self, other: Fraction) -> Fraction {
   claim never panics except [wrong_gcd, "deep recursion"]
   claim result.is_ratio(
@@ -136,6 +154,7 @@ pub fn Fraction.sub(self, other: Fraction) -> Fraction {
 pub fn Fraction.mul(self, other: Fraction) -> Fraction {
   claim never panics except [wrong_gcd, "deep recursion"]
   claim result.is_ratio(@top() * other.top(), @bottom() * other.bottom())
+  claim if @top() == 0 or other.top() == 0 { result.top() == 0 }
 
   ratio(@numerator.mul(other.numerator), @denominator.mul(other.denominator))
 }

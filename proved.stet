@@ -34,8 +34,8 @@ pub fn parts_equal_the_whole(before: Rate<Text>, after: Rate<Text>) -> Bool
 }
 
 // A function that takes a closure is only proved for the closures that it's given. A table can
-// stand for any function of a rate's groups, so these two have `regroup` and `filter` proved for
-// all.
+// stand for any function of a rate's groups, so these have `regroup`, `filter` and `break_down`
+// proved for all.
 
 // However the groups are merged, the overall rate stays as it was.
 pub fn regroup_by_table(rate: Rate<Text>, table: Map<Text, Int>) -> Rate<Int> {
@@ -50,6 +50,14 @@ pub fn filter_by_table(rate: Rate<Text>, kept: Set<Text>) -> Rate<Text> {
   }
 
   rate.filter(group => kept.has(group))
+}
+
+pub fn break_down_by_table(
+  before: Rate<Text>,
+  after: Rate<Text>,
+  table: Map<Text, Int>,
+) -> rates.Breakdown<Text, Int> fails rates.CompareError<Text> {
+  rates.break_down(before, after, group => table.get(group) else 0)
 }
 
 // Two rates whose groups have the same rates are `==` once they're reweighted, whatever their

@@ -73,18 +73,20 @@ fn Sides.direction(self) -> Int {
   if @before.is_lower_than(@after) { 1 } else if @after.is_lower_than(@before) { -1 } else { 0 }
 }
 
-// Adds up the groups' counts on each side. They have to fit, as those of one rate's groups do.
-pub fn pool(groups: [Sides]) -> Sides {
-  Sides {
-    before: Counts {
-      numerator: groups.sum(group => group.before.numerator),
-      denominator: groups.sum(group => group.before.denominator),
-    },
-    after: Counts {
-      numerator: groups.sum(group => group.after.numerator),
-      denominator: groups.sum(group => group.after.denominator),
-    },
+// Adds up the groups' counts on each side, or returns none if a sum wouldn't fit in an Int.
+pub fn pool(groups: [Sides]) -> Sides? {
+  claim (result is not none) == can_be_pooled(groups)
+  claim if result is some(pooled) { pooled.is_pool_of(groups) }
+
+  var before = counts.zero, after = counts.zero
+  for at, group in groups {
+    invariant Sides { before, after }.is_pool_of(groups[..at])
+
+    before = try before.plus(group.before)
+    after = try after.plus(group.after)
   }
+
+  Sides { before, after }
 }
 
 pub fn Parts.add(self, other: Parts) -> Parts {
@@ -102,7 +104,11 @@ pub fn Sides.has_both_rates(self) -> Bool {
   @before.denominator > 0 and @after.denominator > 0
 }
 
-pub fn Sides.has_a_rate(self) -> Bool { @before.denominator > 0 or @after.denominator > 0 }
+pub fn Sides.has_a_rate(self) -> Bool {
+  claim result == not (@before.denominator == 0 and @after.denominator == 0)
+
+  @before.denominator > 0 or @after.denominator > 0
+}
 
 // Counts such as 3 out of 0 move the total but have neither a rate nor a share, so fit neither
 // part.
@@ -116,6 +122,20 @@ pub fn product(a: Int, b: Int) -> Integer {
   claim result.value() == a * b
 
   Integer.from_i128(i128(a) * b)
+}
+
+pub spec fn Sides.is_pool_of(self, groups: [Sides]) -> Bool {
+  @before.numerator == groups.sum(group => group.before.numerator)
+    and @before.denominator == groups.sum(group => group.before.denominator)
+    and @after.numerator == groups.sum(group => group.after.numerator)
+    and @after.denominator == groups.sum(group => group.after.denominator)
+}
+
+pub spec fn can_be_pooled(groups: [Sides]) -> Bool {
+  groups.sum(group => group.before.numerator) <= Int.max_value()
+    and groups.sum(group => group.before.denominator) <= Int.max_value()
+    and groups.sum(group => group.after.numerator) <= Int.max_value()
+    and groups.sum(group => group.after.denominator) <= Int.max_value()
 }
 
 // The common denominator of the two rates.

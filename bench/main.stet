@@ -19,6 +19,14 @@ fn timed<E>(name: Str, work: fn() -> Text fails E) fails E {
   Console.print("{name}: {answer}, in {Clock.monotonic() - start}")
 }
 
+type SectionCount = Int where it >= 1
+
+fn time_breakdown(before: Rate<Int>, after: Rate<Int>, sections: SectionCount) {
+  timed("break_down into {sections}", () => {
+    rates.break_down(before, after, group => group % sections).within.to_fixed(9)
+  })
+}
+
 fn main() -> u8 {
   [groups, largest] = Env.args().filter_map(arg => arg.to_int()) else {
     Log.line("usage: bench GROUPS LARGEST_DENOMINATOR")
@@ -31,9 +39,7 @@ fn main() -> u8 {
   timed("reweighted", () => after.reweighted(before.sizes()).to_fixed(9))
   timed("compare", () => rates.compare(before, after).within.to_fixed(9))
   for sections in [1, 2, 10, 1_000, groups.ceil_div(2), groups] {
-    timed("break_down into {sections}", () => {
-      rates.break_down(before, after, group => group % sections).within.to_fixed(9)
-    })
+    if 1 <= sections <= groups { time_breakdown(before, after, sections) }
   }
 
   0

@@ -47,6 +47,34 @@ pub proof fn replace_factor(product: Rational, a: Rational, same_a: Rational, b:
   claim product.equals(same_a.times(b))
 }
 
+// So can both factors, or both terms of a difference.
+pub proof fn replace_factors(
+  product: Rational,
+  a: Rational,
+  same_a: Rational,
+  b: Rational,
+  same_b: Rational,
+) {
+  require product.equals(a.times(b)), a.equals(same_a), b.equals(same_b)
+  claim product.equals(same_a.times(same_b))
+
+  replace_factor(product, a, same_a, b)
+  replace_factor(product, b, same_b, same_a)
+}
+
+pub proof fn replace_terms(
+  difference: Rational,
+  a: Rational,
+  same_a: Rational,
+  b: Rational,
+  same_b: Rational,
+) {
+  require difference.equals(a.minus(b)), a.equals(same_a), b.equals(same_b)
+  claim difference.equals(same_a.minus(same_b))
+
+  equals_chain(difference, a.minus(b), same_a.minus(same_b))
+}
+
 // Adding the sums of a list's two pieces gives the sum of the list.
 pub proof fn pieces_add<T: Exact>(
   items: [T],
