@@ -129,15 +129,13 @@ internal fn sum_by<T: Owned>(items: [T], term: pure fn(T) -> Fraction) -> Fracti
 
   terms = items.map(term)
   total = sum(terms)
-  proof {
-    rationals.sums_agree(terms, each => each.value(), items, item => term(item).value())
-    rationals.equals_chain(
-      total.value(),
-      sum_of(terms, each => each.value()),
-      sum_of(items, item => term(item).value()),
-    )
-  }
-
+  proof rationals.replace_items(
+    total.value(),
+    terms,
+    each => each.value(),
+    items,
+    item => term(item).value(),
+  )
   total
 }
 

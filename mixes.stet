@@ -12,6 +12,8 @@
 // Changes in share add up to 0, so the two rates that are subtracted don't alter the totals. They
 // only move the credit, to the groups and sections whose rates are unusual.
 
+part proofs/mixes
+
 import ./counts { Counts }
 import ./fraction { Fraction }
 import ./rationals { Rational, midpoint, quotient, sum_of }
@@ -146,12 +148,16 @@ pub spec fn is_between(amount: Fraction, groups: [Sides], section: Sides, total:
   amount.value().equals(exact_between(groups, section, total))
 }
 
-spec fn exact_inside(group: Sides, section: Sides, total: Sides) -> Rational {
+pub spec fn exact_inside(group: Sides, section: Sides, total: Sides) -> Rational {
+  opaque
+
   weight = share_of(section, total).mean().times(share_of(group, section).change())
   weight.times(rate_of(group).mean().minus(rate_of(section).mean()))
 }
 
 spec fn exact_between(groups: [Sides], section: Sides, total: Sides) -> Rational {
+  opaque
+
   excess = typical_rate(groups, section).minus(rate_of(total).mean())
   share_of(section, total).change().times(excess)
 }

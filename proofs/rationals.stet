@@ -31,6 +31,22 @@ pub proof fn sums_agree<A: Exact, B: Exact>(
   }
 }
 
+// So a total of some terms is a total of equal ones.
+pub proof fn replace_items<A: Exact, B: Exact>(
+  total: Rational,
+  a: [A],
+  a_term: fn(A) -> Rational,
+  b: [B],
+  b_term: fn(B) -> Rational,
+) {
+  require total.equals(sum_of(a, a_term))
+  require a.size == b.size, every i in 0..a.size { a_term(a[i]).equals(b_term(b[i])) }
+  claim total.equals(sum_of(b, b_term))
+
+  sums_agree(a, a_term, b, b_term)
+  equals_chain(total, sum_of(a, a_term), sum_of(b, b_term))
+}
+
 pub proof fn equals_chain(a: Rational, b: Rational, c: Rational) {
   require a.equals(b), b.equals(c)
   claim a.equals(c)
@@ -156,4 +172,190 @@ proof fn bounds_divide(a: Rational, n: Int, low: Rational, high: Rational) {
 pub proof fn equals_keep_bounds(a: Rational, same_a: Rational, low: Rational, high: Rational) {
   require a.equals(same_a), same_a.is_between(low, high)
   claim a.is_between(low, high)
+}
+
+// If each item's term is the sum of two others, so is the total.
+pub proof fn sums_add<T: Exact>(
+  items: [T],
+  both: fn(T) -> Rational,
+  a: fn(T) -> Rational,
+  b: fn(T) -> Rational,
+) {
+  require every item in items { both(item).equals(a(item).plus(b(item))) }
+  claim sum_of(items, both).equals(sum_of(items, a).plus(sum_of(items, b)))
+  decreases items.size
+
+  if items.size > 0 {
+    (front, last) = (items[..items.size - 1], items[items.size - 1])
+    sums_add(front, both, a, b)
+    pairs_add(sum_of(front, both), sum_of(front, a), sum_of(front, b), both(last), a(last), b(last))
+  }
+}
+
+proof fn pairs_add(x: Rational, a: Rational, b: Rational, y: Rational, c: Rational, d: Rational) {
+  require x.equals(a.plus(b)), y.equals(c.plus(d))
+  claim x.plus(y).equals(a.plus(c).plus(b.plus(d)))
+
+  equals_add(x, a.plus(b), y, c.plus(d))
+}
+
+// Both terms of a sum can be replaced by equal ones.
+pub proof fn replace_addends(
+  sum: Rational,
+  a: Rational,
+  same_a: Rational,
+  b: Rational,
+  same_b: Rational,
+) {
+  require sum.equals(a.plus(b)), a.equals(same_a), b.equals(same_b)
+  claim sum.equals(same_a.plus(same_b))
+
+  equals_add(a, same_a, b, same_b)
+  equals_chain(sum, a.plus(b), same_a.plus(same_b))
+}
+
+// A common factor can be taken out of a sum.
+pub proof fn sum_scales<T: Exact>(
+  items: [T],
+  term: fn(T) -> Rational,
+  total: Rational,
+  factor: Rational,
+) {
+  require sum_of(items, term).equals(total)
+  claim sum_of(items, item => term(item).times(factor)).equals(total.times(factor))
+  decreases items.size
+
+  scaled = sum_of(items, item => term(item).times(factor))
+  if items.size > 0 {
+    (front, last) = (items[..items.size - 1], term(items[items.size - 1]).times(factor))
+    sum_scales(front, term, sum_of(front, term), factor)
+    equals_add(
+      sum_of(front, item => term(item).times(factor)),
+      sum_of(front, term).times(factor),
+      last,
+      last,
+    )
+    equals_chain(
+      scaled,
+      sum_of(front, term).times(factor).plus(last),
+      sum_of(items, term).times(factor),
+    )
+  }
+
+  replace_factor(scaled, sum_of(items, term), total, factor)
+}
+
+// Terms over one bottom add up as their tops do.
+pub proof fn tops_add<T: Exact>(
+  items: [T],
+  term: fn(T) -> Rational,
+  top: fn(T) -> Int,
+  bottom: Int,
+) {
+  require bottom > 0, every item in items { term(item).equals(quotient(top(item), bottom)) }
+  claim sum_of(items, term).equals(quotient(items.sum(top), bottom))
+  decreases items.size
+
+  if items.size > 0 {
+    (front, last) = (items[..items.size - 1], items[items.size - 1])
+    (a, b) = (quotient(front.sum(top), bottom), quotient(top(last), bottom))
+    tops_add(front, term, top, bottom)
+    equals_add(sum_of(front, term), a, term(last), b)
+    prove items.sum(top) == front.sum(top) + top(last)
+    equals_chain(sum_of(items, term), a.plus(b), quotient(items.sum(top), bottom))
+  }
+}
+
+// Leaving items out of a sum is the same as counting them as 0.
+pub proof fn sum_filters<T: Exact>(items: [T], keep: fn(T) -> Bool, term: fn(T) -> Rational) {
+  claim sum_of(items.filter(keep), term)
+    == sum_of(items, item => if keep(item) { term(item) } else { whole(0) })
+  decreases items.size
+
+  if items.size > 0 {
+    (front, last) = (items[..items.size - 1], items[items.size - 1])
+    sum_filters(front, keep, term)
+    prove identical(
+      items.filter(keep),
+      if keep(last) { front.filter(keep) + [last] } else { front.filter(keep) },
+    )
+  }
+}
+
+// If each item is under exactly one heading, the headings' subtotals add up to the total.
+pub proof fn subtotals_add<T: Exact, Heading: Exact>(
+  items: [T],
+  term: fn(T) -> Rational,
+  headings: [Heading],
+  subtotal: fn(Heading) -> Rational,
+  is_under: fn(T, Heading) -> Bool,
+) {
+  require every item in items { headings.count(heading => is_under(item, heading)) == 1 }
+  require every heading in headings {
+    subtotal(heading).equals(sum_of(items.filter(item => is_under(item, heading)), term))
+  }
+
+  claim sum_of(headings, subtotal).equals(sum_of(items, term))
+
+  subtotals_count(items, term, headings, subtotal, is_under)
+  sums_agree(
+    items,
+    item => term(item).times(whole(headings.count(heading => is_under(item, heading)))),
+    items,
+    term,
+  )
+  equals_chain(
+    sum_of(headings, subtotal),
+    weighted_sum(items, term, item => headings.count(heading => is_under(item, heading))),
+    sum_of(items, term),
+  )
+}
+
+// In general, they count each item once for each heading that it's under.
+proof fn subtotals_count<T: Exact, Heading: Exact>(
+  items: [T],
+  term: fn(T) -> Rational,
+  headings: [Heading],
+  subtotal: fn(Heading) -> Rational,
+  is_under: fn(T, Heading) -> Bool,
+) {
+  require every heading in headings {
+    subtotal(heading).equals(sum_of(items.filter(item => is_under(item, heading)), term))
+  }
+
+  claim sum_of(headings, subtotal)
+    .equals(weighted_sum(items, term, item => headings.count(heading => is_under(item, heading))))
+  decreases headings.size
+
+  if headings.size == 0 {
+    tops_add(
+      items,
+      item => term(item).times(whole(headings.count(heading => is_under(item, heading)))),
+      _ => 0,
+      1,
+    )
+  } else {
+    (front, last) = (headings[..headings.size - 1], headings[headings.size - 1])
+    subtotals_count(items, term, front, subtotal, is_under)
+    sum_filters(items, item => is_under(item, last), term)
+    prove every item in items {
+      headings.count(heading => is_under(item, heading))
+        == front.count(heading => is_under(item, heading))
+          + if is_under(item, last) { 1 } else { 0 }
+    }
+
+    sums_add(
+      items,
+      item => term(item).times(whole(headings.count(heading => is_under(item, heading)))),
+      item => term(item).times(whole(front.count(heading => is_under(item, heading)))),
+      item => if is_under(item, last) { term(item) } else { whole(0) },
+    )
+    replace_addends(
+      weighted_sum(items, term, item => headings.count(heading => is_under(item, heading))),
+      weighted_sum(items, term, item => front.count(heading => is_under(item, heading))),
+      sum_of(front, subtotal),
+      sum_of(items.filter(item => is_under(item, last)), term),
+      subtotal(last),
+    )
+  }
 }
