@@ -31,6 +31,10 @@ pub type Breakdown<Group: Owned, Section: Owned> {
   // Every group's and section's own part that isn't 0. The largest is first, whatever its sign.
   pub readonly causes: List<Cause<Group, Section>>,
 }
+  claim @difference.value().equals(@within.value().plus(@inside.value().plus(@between.value())))
+  claim @within.value().equals(sum_of(@sections, section => section.within.value()))
+  claim @inside.value().equals(sum_of(@sections, section => section.inside.value()))
+  claim @between.value().equals(sum_of(@sections, section => section.between.value()))
 
 // One section's pooled counts, and what it contributes to each of the breakdown's parts.
 pub data SectionChange<Group: Owned, Section: Owned> {
@@ -81,6 +85,12 @@ pub fn break_down<Group: Key + Copy + Owned, Section: Key + Copy + Owned>(
       and result.difference.is_ratio(totals.effect_on(totals), totals.scale())
   }
 
+  // However the sections are chosen, they only split up the plain comparison's groups and its mix.
+  claim if succeeds and compare(before, after) returns plain {
+    result.within.value().equals(plain.within.value())
+      and plain.mix.value().equals(result.inside.value().plus(result.between.value()))
+  }
+
   claim if succeeds and compare(before, after) returns plain {
     are_sections_of(result.sections, plain.groups, section_of)
       and result.is_reversal == plain.is_reversal
@@ -108,14 +118,40 @@ pub fn break_down<Group: Key + Copy + Owned, Section: Key + Copy + Owned>(
   prove total.is_pool_of(changes.map(change => change.sides()))
   sections = section_changes(changes, total, section_of)
     else panic("each group has a rate, and their counts fit since the total does")
-  proof pairs_show_reversal(before, after, pairs)
+  within = fraction.sum_by(sections, section => section.within)
+  inside = fraction.sum_by(sections, section => section.inside)
+  between = fraction.sum_by(sections, section => section.between)
+  difference = split.effect(total, total)
+  proof {
+    mix = inside.value().plus(between.value())
+    pairs_show_reversal(before, after, pairs)
+    totals_agree(
+      sections,
+      changes,
+      total,
+      section_of,
+      within.value(),
+      inside.value(),
+      between.value(),
+    )
+    groups_make_the_difference(changes, total, difference, within.value(), mix)
+    if compare(before, after) returns plain {
+      rationals.equals_chain(
+        within.value(),
+        sum_of(changes, change => change.within.value()),
+        plain.within.value(),
+      )
+      rationals.equals_chain(plain.mix.value(), sum_of(changes, change => change.mix.value()), mix)
+    }
+  }
+
   Breakdown {
     before: rate_before,
     after: rate_after,
-    difference: split.effect(total, total),
-    within: fraction.sum_by(sections, section => section.within),
-    inside: fraction.sum_by(sections, section => section.inside),
-    between: fraction.sum_by(sections, section => section.between),
+    difference,
+    within,
+    inside,
+    between,
     is_reversal: split.is_reversal(pairs.values(), total),
     is_merged_reversal: split.is_reversal(sections.map(section => section.sides()), total),
     causes: ranked_causes(sections),

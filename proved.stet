@@ -60,6 +60,25 @@ pub fn break_down_by_table(
   rates.break_down(before, after, group => table.get(group) else 0)
 }
 
+// The checks that a user writes, with `==`, hold of every breakdown.
+pub fn breakdown_equals_comparison(
+  before: Rate<Text>,
+  after: Rate<Text>,
+  table: Map<Text, Int>,
+) -> Bool fails rates.CompareError<Text> {
+  claim if succeeds and big_gcd_is_right() { result }
+
+  plain = rates.compare(before, after)
+  change = break_down_by_table(before, after, table)
+  mix = change.inside.add(change.between)
+  proof if big_gcd_is_right() {
+    fraction.equals_by_value(change.within, plain.within)
+    fraction.sums_are_equal(mix, plain.mix, change.inside, change.between)
+  }
+
+  change.within == plain.within and mix == plain.mix
+}
+
 // Two rates whose groups have the same rates are `==` once they're reweighted, whatever their
 // sizes.
 pub fn reweighting_ignores_sizes(a: Rate<Text>, b: Rate<Text>, standard: Map<Text, Int>) -> Bool

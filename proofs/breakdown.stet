@@ -1,0 +1,269 @@
+// Why a breakdown's parts add up to those of the plain comparison.
+
+part of rates
+
+// The sections' withins add up to the groups', and their insides and betweens to the groups' mix.
+proof fn totals_agree<Group: Key + Copy + Owned, Section: Key + Copy + Owned>(
+  sections: [SectionChange<Group, Section>],
+  changes: [GroupChange<Group>],
+  total: Sides,
+  section_of: fn(Group) -> Section,
+  within: Rational,
+  inside: Rational,
+  between: Rational,
+) {
+  spec parts = sum_of(sections, listed => listed.inside.value())
+    .plus(sum_of(sections, listed => listed.between.value()))
+
+  require are_sections_of(sections, changes, section_of), are_split_from(changes, total)
+  require total.is_pool_of(changes.map(change => change.sides()))
+  require every listed in sections { listed.follows_from_groups(total) }
+  require within.equals(sum_of(sections, listed => listed.within.value()))
+  require inside.equals(sum_of(sections, listed => listed.inside.value()))
+  require between.equals(sum_of(sections, listed => listed.between.value()))
+
+  claim within.equals(sum_of(changes, change => change.within.value()))
+  claim inside.plus(between).equals(sum_of(changes, change => change.mix.value()))
+
+  prove every listed in sections {
+    listed.has_subtotals_of(
+      changes.filter(change => section_of(change.group) == listed.section),
+      total,
+    )
+  } by {
+    section_has_subtotals(
+      listed,
+      changes.filter(change => section_of(change.group) == listed.section),
+      total,
+    )
+  }
+
+  prove every change in changes {
+    sections.count(listed => section_of(change.group) == listed.section) == 1
+  } by {
+    listed_once(sections, section_of(change.group))
+  }
+
+  rationals.subtotals_add(
+    changes,
+    change => change.within.value(),
+    sections,
+    listed => listed.within.value(),
+    (change, listed) => section_of(change.group) == listed.section,
+  )
+  rationals.subtotals_add(
+    changes,
+    change => change.mix.value(),
+    sections,
+    listed => listed.mix(total),
+    (change, listed) => section_of(change.group) == listed.section,
+  )
+  rationals.subtotals_add(
+    changes,
+    change => mixes.offset(change.sides(), total),
+    sections,
+    listed => mixes.offset(listed.sides(), total),
+    (change, listed) => section_of(change.group) == listed.section,
+  )
+  group_offsets_add(changes, total, total)
+  prove sum_of(sections, listed => mixes.offset(listed.sides(), total)).top == 0
+  offsets_cancel(sections, total)
+  rationals.equals_chain(
+    parts,
+    sum_of(sections, listed => listed.mix(total)),
+    sum_of(changes, change => change.mix.value()),
+  )
+  rationals.equals_chain(
+    within,
+    sum_of(sections, listed => listed.within.value()),
+    sum_of(changes, change => change.within.value()),
+  )
+  rationals.equals_add(
+    inside,
+    sum_of(sections, listed => listed.inside.value()),
+    between,
+    sum_of(sections, listed => listed.between.value()),
+  )
+  rationals.equals_chain(inside.plus(between), parts, sum_of(changes, change => change.mix.value()))
+}
+
+proof fn listed_once<Group: Owned, Section: Key + Copy + Owned>(
+  sections: [SectionChange<Group, Section>],
+  name: Section,
+) {
+  require sections.all_distinct(listed => listed.section)
+  claim sections.count(listed => name == listed.section) <= 1
+}
+
+proof fn offsets_cancel<Group: Owned, Section: Owned>(
+  sections: [SectionChange<Group, Section>],
+  total: Sides,
+) {
+  spec offsets = sum_of(sections, listed => mixes.offset(listed.sides(), total))
+  spec parts = sum_of(sections, listed => listed.inside.value())
+    .plus(sum_of(sections, listed => listed.between.value()))
+  spec mix = sum_of(sections, listed => listed.mix(total))
+
+  require offsets.top == 0
+
+  claim mix.equals(parts)
+
+  rationals.sums_add(
+    sections,
+    listed => listed.both_mixes(),
+    listed => listed.inside.value(),
+    listed => listed.between.value(),
+  )
+  rationals.sums_add(
+    sections,
+    listed => listed.mix(total),
+    listed => listed.both_mixes(),
+    listed => mixes.offset(listed.sides(), total),
+  )
+  rationals.replace_addends(
+    mix,
+    sum_of(sections, listed => listed.both_mixes()),
+    parts,
+    offsets,
+    whole(0),
+  )
+}
+
+proof fn section_has_subtotals<Group: Key + Copy + Owned, Section: Owned>(
+  listed: SectionChange<Group, Section>,
+  changes: [GroupChange<Group>],
+  total: Sides,
+) {
+  require listed.lists(changes), listed.follows_from_groups(total), are_split_from(changes, total)
+  claim listed.has_subtotals_of(changes, total)
+
+  (members, pooled) = (listed.groups.map(group => group.sides()), listed.sides())
+  prove members == changes.map(change => change.sides())
+  group_offsets_add(changes, pooled, total)
+  rationals.replace_items(
+    listed.within.value(),
+    listed.groups,
+    group => group.within.value(),
+    changes,
+    change => change.within.value(),
+  )
+  rationals.replace_items(
+    listed.inside.value(),
+    listed.groups,
+    group => group.inside.value(),
+    members,
+    group => mixes.exact_inside(group, pooled, total),
+  )
+  mixes.section_makes_its_mix(members, pooled, total, listed.inside.value(), listed.between)
+  prove every change in changes {
+    change.mix.value().equals(mixes.exact_mix(change.sides(), total))
+  } by {
+    mixes.kitagawa_gives_exact_mix(change.parts(), change.sides(), total)
+  }
+
+  rationals.replace_items(
+    listed.mix(total),
+    members,
+    group => mixes.exact_mix(group, total),
+    changes,
+    change => change.mix.value(),
+  )
+}
+
+proof fn group_offsets_add<Group: Owned>(
+  changes: [GroupChange<Group>],
+  pooled: Sides,
+  total: Sides,
+) {
+  spec offsets = sum_of(changes, change => mixes.offset(change.sides(), total))
+
+  require total.has_both_rates(), pooled.is_pool_of(changes.map(change => change.sides()))
+
+  claim mixes.offset(pooled, total).equals(offsets)
+  claim if pooled == total { offsets.top == 0 }
+
+  members = changes.map(change => change.sides())
+  mixes.offsets_add(members, pooled, total)
+  rationals.replace_items(
+    mixes.offset(pooled, total),
+    members,
+    group => mixes.offset(group, total),
+    changes,
+    change => mixes.offset(change.sides(), total),
+  )
+}
+
+// The groups' two parts add up to the difference.
+proof fn groups_make_the_difference<Group: Owned>(
+  changes: [GroupChange<Group>],
+  total: Sides,
+  difference: Fraction,
+  within: Rational,
+  mix: Rational,
+) {
+  spec parts = sum_of(changes, change => change.within.value())
+    .plus(sum_of(changes, change => change.mix.value()))
+
+  require total.has_both_rates(), total.is_pool_of(changes.map(change => change.sides()))
+  require every change in changes { change.parts().explain(change.sides(), total) }
+  require difference.is_ratio(total.effect_on(total), total.scale())
+  require within.equals(sum_of(changes, change => change.within.value()))
+  require mix.equals(sum_of(changes, change => change.mix.value()))
+
+  claim difference.value().equals(within.plus(mix))
+
+  effects = sum_of(changes, change => change.effect())
+  rationals.sums_add(
+    changes,
+    change => change.effect(),
+    change => change.within.value(),
+    change => change.mix.value(),
+  )
+  rationals.tops_add(
+    changes,
+    change => change.effect(),
+    change => change.after.numerator * total.before.denominator
+      - change.before.numerator * total.after.denominator,
+    total.scale(),
+  )
+  prove changes.sum(
+    change => change.after.numerator * total.before.denominator
+      - change.before.numerator * total.after.denominator
+  ) == joint_effect(changes, total)
+  prove changes.sum(change => change.before.numerator) == total.before.numerator
+  prove changes.sum(change => change.after.numerator) == total.after.numerator
+  rationals.equals_chain(
+    difference.value(),
+    quotient(total.effect_on(total), total.scale()),
+    effects,
+  )
+  rationals.equals_chain(difference.value(), effects, parts)
+  rationals.replace_addends(
+    difference.value(),
+    sum_of(changes, change => change.within.value()),
+    within,
+    sum_of(changes, change => change.mix.value()),
+    mix,
+  )
+}
+
+// Whether the groups' parts are Kitagawa's.
+spec fn are_split_from<Group: Owned>(changes: [GroupChange<Group>], total: Sides) -> Bool {
+  total.has_both_rates()
+    and every change in changes { change.parts().follow_kitagawa(change.sides(), total) }
+}
+
+spec fn SectionChange.has_subtotals_of(self, changes: [GroupChange<Group>], total: Sides) -> Bool {
+  @within.value().equals(sum_of(changes, change => change.within.value()))
+    and @mix(total).equals(sum_of(changes, change => change.mix.value()))
+    and mixes.offset(@sides(), total)
+      .equals(sum_of(changes, change => mixes.offset(change.sides(), total)))
+}
+
+// What the plain comparison gives as the mix of this section's groups.
+spec fn SectionChange.mix(self, total: Sides) -> Rational {
+  @both_mixes().plus(mixes.offset(@sides(), total))
+}
+
+spec fn SectionChange.both_mixes(self) -> Rational { @inside.value().plus(@between.value()) }
+spec fn GroupChange.effect(self) -> Rational { @within.value().plus(@mix.value()) }
