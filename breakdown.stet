@@ -35,6 +35,7 @@ pub type Breakdown<Group: Owned, Section: Owned> {
   claim @within.value().equals(sum_of(@sections, section => section.within.value()))
   claim @inside.value().equals(sum_of(@sections, section => section.inside.value()))
   claim @between.value().equals(sum_of(@sections, section => section.between.value()))
+  claim @difference.value().equals(sum_of(@causes, cause => cause.amount.value()))
 
 // One section's pooled counts, and what it contributes to each of the breakdown's parts.
 pub data SectionChange<Group: Owned, Section: Owned> {
@@ -107,6 +108,8 @@ pub fn break_down<Group: Key + Copy + Owned, Section: Key + Copy + Owned>(
       == totals.goes_against(result.sections.map(section => section.sides()))
   }
 
+  claim if succeeds { are_causes_of(result.causes, result.sections) }
+
   rate_before = before.value() else fail :undefined
   rate_after = after.value() else fail :undefined
   total = Sides { before: before.total, after: after.total }
@@ -121,6 +124,7 @@ pub fn break_down<Group: Key + Copy + Owned, Section: Key + Copy + Owned>(
   within = fraction.sum_by(sections, section => section.within)
   inside = fraction.sum_by(sections, section => section.inside)
   between = fraction.sum_by(sections, section => section.between)
+  causes = ranked_causes(sections)
   difference = split.effect(total, total)
   proof {
     mix = inside.value().plus(between.value())
@@ -135,6 +139,12 @@ pub fn break_down<Group: Key + Copy + Owned, Section: Key + Copy + Owned>(
       between.value(),
     )
     groups_make_the_difference(changes, total, difference, within.value(), mix)
+    causes_add_up(causes, sections, within.value(), inside.value(), between.value())
+    rationals.equals_chain(
+      difference.value(),
+      within.value().plus(mix),
+      sum_of(causes, cause => cause.amount.value()),
+    )
     if compare(before, after) returns plain {
       rationals.equals_chain(
         within.value(),
@@ -154,7 +164,7 @@ pub fn break_down<Group: Key + Copy + Owned, Section: Key + Copy + Owned>(
     between,
     is_reversal: split.is_reversal(pairs.values(), total),
     is_merged_reversal: split.is_reversal(sections.map(section => section.sides()), total),
-    causes: ranked_causes(sections),
+    causes,
     sections,
   }
 }
@@ -281,10 +291,14 @@ spec fn SectionChange.follows_from_groups(self, total: Sides) -> Bool {
     and (every group in @groups {
       mixes.is_inside(group.inside, group.sides(), @sides(), total)
     })
-    and @within.value().equals(sum_of(@groups, group => group.within.value()))
-    and @inside.value().equals(sum_of(@groups, group => group.inside.value()))
+    and @adds_up()
     and mixes.is_between(@between, members, @sides(), total)
     and @is_reversal == @sides().goes_against(members)
+}
+
+spec fn SectionChange.adds_up(self) -> Bool {
+  @within.value().equals(sum_of(@groups, group => group.within.value()))
+    and @inside.value().equals(sum_of(@groups, group => group.inside.value()))
 }
 
 // Whether neither kind of mix is reported where there was no such change.

@@ -196,14 +196,20 @@ pub fn Fraction.compare(self, other: Fraction) -> Int {
 
 // Whether this fraction is further from 0 than the other.
 internal fn Fraction.is_larger_than(self, other: Fraction) -> Bool {
-  @numerator.mul(other.denominator).magnitude.compare(other.numerator.mul(@denominator).magnitude)
-    > 0
+  claim result == @value().outweighs(other.value())
+
+  own = @numerator.magnitude.mul(other.denominator.magnitude)
+  own.compare(other.numerator.magnitude.mul(@denominator.magnitude)) > 0
 }
 
 // Returns the distance from 0 in whole units of 2^-128. It's short, even if the fraction's terms
 // are long.
-internal fn Fraction.rough_size(self) -> Integer {
-  @rounded_times(Integer.from_int(1).shl(128), :down).abs()
+internal fn Fraction.rough_size(self) -> big.Nat {
+  claim result.value() == @value().units(1 << 128)
+
+  units = @numerator.magnitude.shl(128).div_rem(@denominator.magnitude)
+    else panic("a denominator isn't zero")
+  units.quotient
 }
 
 // Returns the nearest float. That's an infinity if the fraction is beyond every finite one, which

@@ -25,6 +25,14 @@ pub spec fn Rational.is_between(self, low: Rational, high: Rational) -> Bool {
   low.is_at_most(self) and @is_at_most(high)
 }
 
+// Whether this is further from 0 than the other.
+pub spec fn Rational.outweighs(self, other: Rational) -> Bool {
+  @top.abs() * other.bottom > other.top.abs() * @bottom
+}
+
+// The distance from 0 in whole units, of which `scale` make 1.
+pub spec fn Rational.units(self, scale: Int) -> Int { @top.abs() * scale / @bottom }
+
 pub spec fn Rational.plus(self, other: Rational) -> Rational {
   Rational { top: @top * other.bottom + other.top * @bottom, bottom: @bottom * other.bottom }
 }

@@ -247,6 +247,125 @@ proof fn groups_make_the_difference<Group: Owned>(
   )
 }
 
+// Leaving out the zeros and ranking the rest doesn't change what the parts add up to.
+proof fn causes_add_up<Group: Copy + Owned, Section: Copy + Owned>(
+  causes: [Cause<Group, Section>],
+  sections: [SectionChange<Group, Section>],
+  within: Rational,
+  inside: Rational,
+  between: Rational,
+) {
+  spec sum = sum_of(causes, cause => cause.amount.value())
+  spec withins = sum_of(sections, listed => listed.within.value())
+  spec insides = sum_of(sections, listed => listed.inside.value())
+  spec betweens = sum_of(sections, listed => listed.between.value())
+
+  require are_causes_of(causes, sections), every listed in sections { listed.adds_up() }
+  require within.equals(withins), inside.equals(insides), between.equals(betweens)
+
+  claim sum.equals(within.plus(inside.plus(between)))
+
+  parts = all_parts(sections)
+  rationals.sum_ignores_order(
+    causes,
+    parts.filter(cause => cause.amount.top() != 0),
+    cause => cause.amount.value(),
+  )
+  rationals.sum_filters(parts, cause => cause.amount.top() != 0, cause => cause.amount.value())
+  rationals.replace_items(
+    sum,
+    parts,
+    cause => if cause.amount.top() != 0 { cause.amount.value() } else { whole(0) },
+    parts,
+    cause => cause.amount.value(),
+  )
+  all_parts_add_up(sections)
+  rationals.equals_chain(
+    sum,
+    sum_of(parts, cause => cause.amount.value()),
+    sum_of(sections, listed => listed.effect()),
+  )
+  mix = sum_of(sections, listed => listed.both_mixes())
+  rationals.sums_add(
+    sections,
+    listed => listed.effect(),
+    listed => listed.within.value(),
+    listed => listed.both_mixes(),
+  )
+  rationals.sums_add(
+    sections,
+    listed => listed.both_mixes(),
+    listed => listed.inside.value(),
+    listed => listed.between.value(),
+  )
+  rationals.equals_chain(sum, sum_of(sections, listed => listed.effect()), withins.plus(mix))
+  rationals.replace_addends(mix, insides, inside, betweens, between)
+  rationals.replace_addends(sum, withins, within, mix, inside.plus(between))
+}
+
+proof fn all_parts_add_up<Group: Copy + Owned, Section: Copy + Owned>(
+  sections: [SectionChange<Group, Section>],
+) {
+  require every listed in sections { listed.adds_up() }
+  claim sum_of(all_parts(sections), cause => cause.amount.value())
+    .equals(sum_of(sections, listed => listed.effect()))
+  decreases sections.size
+
+  if sections.last() is some(last) {
+    (front, own) = (sections[..sections.size - 1], last.parts_with(last.groups))
+    all_parts_add_up(front)
+    parts_add_up(last, last.groups, last.within.value(), last.inside.value())
+    rationals.sums_join(all_parts(front), own, cause => cause.amount.value())
+    rationals.equals_add(
+      sum_of(all_parts(front), cause => cause.amount.value()),
+      sum_of(front, listed => listed.effect()),
+      sum_of(own, cause => cause.amount.value()),
+      last.effect(),
+    )
+  }
+}
+
+proof fn parts_add_up<Group: Copy + Owned, Section: Copy + Owned>(
+  listed: SectionChange<Group, Section>,
+  groups: [LocalChange<Group>],
+  within: Rational,
+  inside: Rational,
+) {
+  spec sum = sum_of(listed.parts_with(groups), cause => cause.amount.value())
+  spec withins = sum_of(groups, group => group.within.value())
+  spec insides = sum_of(groups, group => group.inside.value())
+  spec between = listed.between.value()
+
+  require within.equals(withins), inside.equals(insides)
+
+  claim sum.equals(within.plus(inside.plus(between)))
+
+  parts_regroup(listed, groups)
+  rationals.equals_add(insides, inside, between, between)
+  rationals.equals_add(withins, within, insides.plus(between), inside.plus(between))
+}
+
+proof fn parts_regroup<Group: Copy + Owned, Section: Copy + Owned>(
+  listed: SectionChange<Group, Section>,
+  groups: [LocalChange<Group>],
+) {
+  claim sum_of(listed.parts_with(groups), cause => cause.amount.value())
+    == sum_of(groups, group => group.within.value())
+      .plus(sum_of(groups, group => group.inside.value()).plus(listed.between.value()))
+  decreases groups.size
+
+  parts = listed.parts_with(groups)
+  if groups.last() is some(last) {
+    front = groups[..groups.size - 1]
+    parts_regroup(listed, front)
+    prove identical(parts[..parts.size - 2], listed.parts_with(front))
+    prove sum_of(parts[..parts.size - 1], cause => cause.amount.value())
+      == sum_of(listed.parts_with(front), cause => cause.amount.value()).plus(last.within.value())
+    prove sum_of(parts, cause => cause.amount.value())
+      == sum_of(parts[..parts.size - 1], cause => cause.amount.value()).plus(last.inside.value())
+  }
+}
+
 // Whether the groups' parts are Kitagawa's.
 spec fn are_split_from<Group: Owned>(changes: [GroupChange<Group>], total: Sides) -> Bool {
   total.has_both_rates()
@@ -266,4 +385,5 @@ spec fn SectionChange.mix(self, total: Sides) -> Rational {
 }
 
 spec fn SectionChange.both_mixes(self) -> Rational { @inside.value().plus(@between.value()) }
+spec fn SectionChange.effect(self) -> Rational { @within.value().plus(@both_mixes()) }
 spec fn GroupChange.effect(self) -> Rational { @within.value().plus(@mix.value()) }

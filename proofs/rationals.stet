@@ -359,3 +359,62 @@ proof fn subtotals_count<T: Exact, Heading: Exact>(
     )
   }
 }
+
+// A sum doesn't depend on the order of its items.
+pub proof fn sum_ignores_order<T: Exact>(a: [T], b: [T], term: fn(T) -> Rational) {
+  require is_permutation(a, b)
+  claim sum_of(a, term) == sum_of(b, term)
+  decreases a.size
+
+  permutation_size(a, b)
+  if a.size > 0 {
+    (front, last) = (a[..a.size - 1], a[a.size - 1])
+    permutation_has_same_items(a, b)
+    if b.find_where(item => identical(item, last)) is some(at) {
+      prove every item in front + b.without(at) {
+        front.count_of(item) == b.without(at).count_of(item)
+      } by {
+        permutation_count_of(a, b, item)
+      }
+
+      sum_ignores_order(front, b.without(at), term)
+      term_moves_last(b, term, at)
+    }
+  }
+}
+
+proof fn term_moves_last<T: Exact>(items: [T], term: fn(T) -> Rational, at: Int) {
+  require 0 <= at < items.size
+  claim sum_of(items, term) == sum_of(items.without(at), term).plus(term(items[at]))
+
+  sum_splits(items, term, at + 1)
+  sums_join(items[..at], items[at + 1..], term)
+  prove identical(items.without(at), items[..at] + items[at + 1..])
+  prove sum_of(items[..at + 1], term) == sum_of(items[..at], term).plus(term(items[at]))
+}
+
+pub proof fn sums_join<T: Exact>(a: [T], b: [T], term: fn(T) -> Rational) {
+  claim sum_of(a + b, term) == sum_of(a, term).plus(sum_of(b, term))
+
+  sum_splits(a + b, term, a.size)
+}
+
+// Rounding down can make two sizes tie, but never puts them the wrong way around.
+pub proof fn units_keep_order(a: Rational, b: Rational, scale: Int) {
+  require scale > 0
+  claim if a.units(scale) > b.units(scale) { a.outweighs(b) and not b.outweighs(a) }
+
+  if a.units(scale) > b.units(scale) {
+    units = whole(a.units(scale))
+    (high, low) = (quotient(a.top.abs() * scale, a.bottom), quotient(b.top.abs() * scale, b.bottom))
+    prove units.top * a.bottom <= high.top
+    prove low.top < (b.units(scale) + 1) * b.bottom
+    prove low.top < units.top * b.bottom
+    sizes_are_ordered(units, high, low)
+    prove high.outweighs(low)
+  }
+}
+
+proof fn sizes_are_ordered(a: Rational, b: Rational, c: Rational) {
+  claim if a.outweighs(c) { a.outweighs(b) or b.outweighs(c) }
+}
