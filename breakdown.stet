@@ -80,6 +80,7 @@ pub fn break_down<Group: Key + Copy + Owned, Section: Key + Copy + Owned>(
     before.counts(group).lacks_denominator() or after.counts(group).lacks_denominator()
   }
 
+  claim if fails reason and compare(before, after) fails plain { reason == plain }
   claim if succeeds {
     result.before.is_ratio(before.total.numerator, before.total.denominator)
       and result.after.is_ratio(after.total.numerator, after.total.denominator)

@@ -195,3 +195,32 @@ spec fn where_defined(whole: Sides, before: Rational, after: Rational) -> Move {
     to: if whole.after.denominator == 0 { before } else { after },
   }
 }
+
+// Swapping the sides only changes the sign of each formula, though it may reorder the groups.
+pub proof fn swapping_negates_inside(group: Sides, section: Sides, total: Sides) {
+  claim exact_inside(group.swapped(), section.swapped(), total.swapped())
+    == exact_inside(group, section, total).negated()
+
+  moves_swap(group, section)
+  moves_swap(section, total)
+}
+
+pub proof fn swapping_negates_between(
+  groups: [Sides],
+  swapped: [Sides],
+  section: Sides,
+  total: Sides,
+) {
+  require is_permutation(swapped, groups.map(group => group.swapped()))
+  claim exact_between(swapped, section.swapped(), total.swapped())
+    == exact_between(groups, section, total).negated()
+
+  rationals.sum_ignores_order(
+    swapped,
+    groups.map(group => group.swapped()),
+    group => exact_term(group, section.swapped()),
+  )
+  typical_rate_stays(groups, section)
+  moves_swap(section, total)
+  moves_swap(total, total)
+}

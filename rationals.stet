@@ -37,6 +37,8 @@ pub spec fn Rational.plus(self, other: Rational) -> Rational {
   Rational { top: @top * other.bottom + other.top * @bottom, bottom: @bottom * other.bottom }
 }
 
+pub spec fn Rational.negated(self) -> Rational { Rational { top: -@top, bottom: @bottom } }
+
 pub spec fn Rational.minus(self, other: Rational) -> Rational {
   Rational { top: @top * other.bottom - other.top * @bottom, bottom: @bottom * other.bottom }
 }

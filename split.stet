@@ -138,6 +138,8 @@ pub spec fn can_be_pooled(groups: [Sides]) -> Bool {
     and groups.sum(group => group.after.denominator) <= Int.max_value()
 }
 
+pub spec fn Sides.swapped(self) -> Sides { Sides { before: @after, after: @before } }
+
 // The common denominator of the two rates.
 pub spec fn Sides.scale(self) -> Int { @before.denominator * @after.denominator }
 

@@ -269,3 +269,25 @@ proof fn changes_add(groups: [Sides], pooled: Sides, whole: Sides) {
     rationals.tops_add(groups, group => share_of(group, whole).change(), _ => 0, 1)
   }
 }
+
+// Swapping the sides keeps a mean, and negates a change.
+proof fn moves_swap(part: Sides, whole: Sides) {
+  claim rate_of(part.swapped()).mean() == rate_of(part).mean()
+  claim share_of(part.swapped(), whole.swapped()).mean() == share_of(part, whole).mean()
+  claim share_of(part.swapped(), whole.swapped()).change()
+    == share_of(part, whole).change().negated()
+}
+
+proof fn typical_rate_stays(groups: [Sides], section: Sides) {
+  claim typical_rate(groups.map(group => group.swapped()), section.swapped())
+    == typical_rate(groups, section)
+  decreases groups.size
+
+  if groups.last() is some(last) {
+    front = groups[..groups.size - 1]
+    typical_rate_stays(front, section)
+    moves_swap(last, section)
+    prove groups.map(group => group.swapped())[..groups.size - 1]
+      == front.map(group => group.swapped())
+  }
+}

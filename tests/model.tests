@@ -212,6 +212,13 @@ fn check_breakdown(before: [Row], after: [Row], labels: [Int]) -> rates.Breakdow
   check_causes(actual)
 
   swapped = rates.break_down(rate_of(after), rate_of(before), group => labels[group])
+  expect (swapped.within, swapped.inside, swapped.between)
+    == (actual.within.neg(), actual.inside.neg(), actual.between.neg())
+  expect Map.of(swapped.sections, row => (row.section, (row.within, row.inside, row.between)))
+    == Map.of(
+      actual.sections,
+      row => (row.section, (row.within.neg(), row.inside.neg(), row.between.neg())),
+    )
   expect Set.of(swapped.causes.map(cause => rates.Cause { ..cause, amount: cause.amount.neg() }))
     == Set.of(actual.causes)
   actual
