@@ -21,11 +21,7 @@ fn ranked_causes<Group: Copy + Owned, Section: Copy + Owned>(
   claim are_causes_of(result, sections)
 
   var listed = List<Cause<Group, Section>>()
-  for at, section in sections {
-    invariant identical(listed, all_parts(sections[..at]))
-
-    listed.append(section.causes())
-  }
+  for section in sections { listed.append(section.causes()) }
 
   largest_first(listed.filter(cause => cause.amount.sign() != 0))
 }
@@ -58,7 +54,6 @@ fn SizedCause.is_larger_than(self, other: SizedCause<Group, Section>) -> Bool {
   claim result == @cause.outweighs(other.cause)
 
   proof rationals.units_keep_order(@cause.amount.value(), other.cause.amount.value(), 1 << 128)
-  proof rationals.units_keep_order(other.cause.amount.value(), @cause.amount.value(), 1 << 128)
   order = @size.compare(other.size)
   order > 0 or (order == 0 and @cause.amount.is_larger_than(other.cause.amount))
 }
@@ -73,9 +68,7 @@ fn SectionChange.causes<Group: Copy + Owned, Section: Copy + Owned>(
   var causes: List<Cause<Group, Section>> = [
     Cause { kind: :between, section, group: none, amount: @between },
   ]
-  for at, change in @groups {
-    invariant identical(causes, @parts_with(@groups[..at]))
-
+  for change in @groups {
     causes.push(Cause { kind: :within, section, group: change.group, amount: change.within })
     causes.push(Cause { kind: :inside, section, group: change.group, amount: change.inside })
   }

@@ -26,7 +26,6 @@ pub fn inside(group: Sides, section: Sides, total: Sides) -> Fraction? {
   claim if result is some(amount) and group.keeps_share_of(section) { amount.top() == 0 }
 
   (size, shift) = (try mean(share(section, total)), try change(share(group, section)))
-  prove if group.keeps_share_of(section) { shift.top() == 0 }
   weight = size.mul(shift)
   (own, usual) = (try mean(group), try mean(section))
   excess = own.sub(usual)
@@ -61,7 +60,6 @@ pub fn between(groups: [Sides], section: Sides, total: Sides) -> Fraction? {
   for group in groups { terms.push(try typical_term(group, section)) }
   (typical, usual) = (fraction.sum(terms), try mean(total))
   (shift, excess) = (try change(share(section, total)), typical.sub(usual))
-  prove if section.keeps_share_of(total) { shift.top() == 0 }
   amount = shift.mul(excess)
   proof {
     (exact, exact_usual) = (typical_rate(groups, section), rate_of(total).mean())

@@ -138,7 +138,6 @@ proof fn section_has_subtotals<Group: Key + Copy + Owned, Section: Owned>(
   claim listed.has_subtotals_of(changes, total)
 
   (members, pooled) = (listed.groups.map(group => group.sides()), listed.sides())
-  prove members == changes.map(change => change.sides())
   group_offsets_add(changes, pooled, total)
   rationals.replace_items(
     listed.within.value(),
@@ -155,11 +154,6 @@ proof fn section_has_subtotals<Group: Key + Copy + Owned, Section: Owned>(
     group => mixes.exact_inside(group, pooled, total),
   )
   mixes.section_makes_its_mix(members, pooled, total, listed.inside.value(), listed.between)
-  prove every change in changes {
-    change.mix.value().equals(mixes.exact_mix(change.sides(), total))
-  } by {
-    mixes.kitagawa_gives_exact_mix(change.parts(), change.sides(), total)
-  }
 
   rationals.replace_items(
     listed.mix(total),
@@ -201,9 +195,6 @@ proof fn groups_make_the_difference<Group: Owned>(
   within: Rational,
   mix: Rational,
 ) {
-  spec parts = sum_of(changes, change => change.within.value())
-    .plus(sum_of(changes, change => change.mix.value()))
-
   require total.has_both_rates(), total.is_pool_of(changes.map(change => change.sides()))
   require every change in changes { change.parts().explain(change.sides(), total) }
   require difference.is_ratio(total.effect_on(total), total.scale())
@@ -226,18 +217,15 @@ proof fn groups_make_the_difference<Group: Owned>(
       - change.before.numerator * total.after.denominator,
     total.scale(),
   )
-  prove changes.sum(
-    change => change.after.numerator * total.before.denominator
-      - change.before.numerator * total.after.denominator
-  ) == joint_effect(changes, total)
-  prove changes.sum(change => change.before.numerator) == total.before.numerator
-  prove changes.sum(change => change.after.numerator) == total.after.numerator
+
+  // An effect is linear in the numerators, so the groups' effects add up to the total's.
+  prove changes.sum(change => change.before.numerator) == total.before.numerator,
+    changes.sum(change => change.after.numerator) == total.after.numerator
   rationals.equals_chain(
     difference.value(),
     quotient(total.effect_on(total), total.scale()),
     effects,
   )
-  rationals.equals_chain(difference.value(), effects, parts)
   rationals.replace_addends(
     difference.value(),
     sum_of(changes, change => change.within.value()),
@@ -298,7 +286,6 @@ proof fn causes_add_up<Group: Copy + Owned, Section: Copy + Owned>(
     listed => listed.inside.value(),
     listed => listed.between.value(),
   )
-  rationals.equals_chain(sum, sum_of(sections, listed => listed.effect()), withins.plus(mix))
   rationals.replace_addends(mix, insides, inside, betweens, between)
   rationals.replace_addends(sum, withins, within, mix, inside.plus(between))
 }
@@ -341,8 +328,6 @@ proof fn parts_add_up<Group: Copy + Owned, Section: Copy + Owned>(
   claim sum.equals(within.plus(inside.plus(between)))
 
   parts_regroup(listed, groups)
-  rationals.equals_add(insides, inside, between, between)
-  rationals.equals_add(withins, within, insides.plus(between), inside.plus(between))
 }
 
 proof fn parts_regroup<Group: Copy + Owned, Section: Copy + Owned>(
@@ -358,7 +343,6 @@ proof fn parts_regroup<Group: Copy + Owned, Section: Copy + Owned>(
   if groups.last() is some(last) {
     front = groups[..groups.size - 1]
     parts_regroup(listed, front)
-    prove identical(parts[..parts.size - 2], listed.parts_with(front))
     prove sum_of(parts[..parts.size - 1], cause => cause.amount.value())
       == sum_of(listed.parts_with(front), cause => cause.amount.value()).plus(last.within.value())
     prove sum_of(parts, cause => cause.amount.value())

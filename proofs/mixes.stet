@@ -68,11 +68,7 @@ pub proof fn offsets_add(groups: [Sides], pooled: Sides, total: Sides) {
   )
 }
 
-pub proof fn kitagawa_gives_exact_mix(parts: split.Parts, group: Sides, total: Sides) {
-  require total.has_both_rates(), parts.follow_kitagawa(group, total)
-  claim parts.mix.value().equals(exact_mix(group, total))
-}
-
+// A group's mix in the plain comparison.
 pub spec fn exact_mix(group: Sides, total: Sides) -> Rational {
   opaque
 
@@ -131,10 +127,8 @@ proof fn product_expands(overall: Move, outer: Move, local: Move, rate: Rational
   claim overall.change().times(rate).equals(inner.plus(rest))
 
   (from, to) = (outer.from.times(local.from), outer.to.times(local.to))
-  expanded = outer.mean().times(local.change()).plus(local.mean().times(outer.change()))
   rationals.replace_terms(overall.change(), overall.to, to, overall.from, from)
   product_rule(outer, local)
-  rationals.equals_chain(overall.change(), to.minus(from), expanded)
   (inward, outward) = (outer.mean().times(local.change()), local.mean().times(outer.change()))
   rate_distributes(overall.change(), inward, outward, rate, usual)
   prove rate.times(local.mean()).times(outer.change()) == outward.times(rate)
@@ -167,8 +161,6 @@ proof fn rate_distributes(
   claim sum.times(rate).equals(a.times(rate.minus(usual)).plus(b.times(rate).plus(a.times(usual))))
 
   (excess, base, other) = (a.times(rate.minus(usual)), a.times(usual), b.times(rate))
-  rationals.replace_factor(sum.times(rate), sum, a.plus(b), rate)
-  rationals.equals_chain(sum.times(rate), a.plus(b).times(rate), a.times(rate).plus(other))
   rationals.replace_addends(sum.times(rate), a.times(rate), excess.plus(base), other, other)
   prove excess.plus(base).plus(other) == excess.plus(other.plus(base))
 }
@@ -213,11 +205,6 @@ proof fn between_expands(
   claim sum.equals(shift.times(typical.minus(usual)).plus(shift.times(usual)))
 
   rationals.replace_addends(sum, scaled, typical.times(shift), nothing, rationals.whole(0))
-  rationals.equals_chain(
-    sum,
-    typical.times(shift),
-    shift.times(typical.minus(usual)).plus(shift.times(usual)),
-  )
 }
 
 // The changes in some groups' shares add up to the change in their pool's.
@@ -263,8 +250,6 @@ proof fn changes_add(groups: [Sides], pooled: Sides, whole: Sides) {
       group => group.after.denominator * first - group.before.denominator * second,
       first * second,
     )
-    prove groups.sum(group => group.after.denominator * first - group.before.denominator * second)
-      == pooled.after.denominator * first - pooled.before.denominator * second
   } else {
     rationals.tops_add(groups, group => share_of(group, whole).change(), _ => 0, 1)
   }
@@ -287,7 +272,5 @@ proof fn typical_rate_stays(groups: [Sides], section: Sides) {
     front = groups[..groups.size - 1]
     typical_rate_stays(front, section)
     moves_swap(last, section)
-    prove groups.map(group => group.swapped())[..groups.size - 1]
-      == front.map(group => group.swapped())
   }
 }

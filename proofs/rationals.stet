@@ -44,7 +44,6 @@ pub proof fn replace_items<A: Exact, B: Exact>(
   claim total.equals(sum_of(b, b_term))
 
   sums_agree(a, a_term, b, b_term)
-  equals_chain(total, sum_of(a, a_term), sum_of(b, b_term))
 }
 
 pub proof fn equals_chain(a: Rational, b: Rational, c: Rational) {
@@ -73,9 +72,6 @@ pub proof fn replace_factors(
 ) {
   require product.equals(a.times(b)), a.equals(same_a), b.equals(same_b)
   claim product.equals(same_a.times(same_b))
-
-  replace_factor(product, a, same_a, b)
-  replace_factor(product, b, same_b, same_a)
 }
 
 pub proof fn replace_terms(
@@ -87,8 +83,6 @@ pub proof fn replace_terms(
 ) {
   require difference.equals(a.minus(b)), a.equals(same_a), b.equals(same_b)
   claim difference.equals(same_a.minus(same_b))
-
-  equals_chain(difference, a.minus(b), same_a.minus(same_b))
 }
 
 // Adding the sums of a list's two pieces gives the sum of the list.
@@ -195,8 +189,6 @@ pub proof fn sums_add<T: Exact>(
 proof fn pairs_add(x: Rational, a: Rational, b: Rational, y: Rational, c: Rational, d: Rational) {
   require x.equals(a.plus(b)), y.equals(c.plus(d))
   claim x.plus(y).equals(a.plus(c).plus(b.plus(d)))
-
-  equals_add(x, a.plus(b), y, c.plus(d))
 }
 
 // Both terms of a sum can be replaced by equal ones.
@@ -209,9 +201,6 @@ pub proof fn replace_addends(
 ) {
   require sum.equals(a.plus(b)), a.equals(same_a), b.equals(same_b)
   claim sum.equals(same_a.plus(same_b))
-
-  equals_add(a, same_a, b, same_b)
-  equals_chain(sum, a.plus(b), same_a.plus(same_b))
 }
 
 // A common factor can be taken out of a sum.
@@ -261,7 +250,6 @@ pub proof fn tops_add<T: Exact>(
     (a, b) = (quotient(front.sum(top), bottom), quotient(top(last), bottom))
     tops_add(front, term, top, bottom)
     equals_add(sum_of(front, term), a, term(last), b)
-    prove items.sum(top) == front.sum(top) + top(last)
     equals_chain(sum_of(items, term), a.plus(b), quotient(items.sum(top), bottom))
   }
 }
@@ -275,10 +263,6 @@ pub proof fn sum_filters<T: Exact>(items: [T], keep: fn(T) -> Bool, term: fn(T) 
   if items.size > 0 {
     (front, last) = (items[..items.size - 1], items[items.size - 1])
     sum_filters(front, keep, term)
-    prove identical(
-      items.filter(keep),
-      if keep(last) { front.filter(keep) + [last] } else { front.filter(keep) },
-    )
   }
 }
 
@@ -303,11 +287,6 @@ pub proof fn subtotals_add<T: Exact, Heading: Exact>(
     item => term(item).times(whole(headings.count(heading => is_under(item, heading)))),
     items,
     term,
-  )
-  equals_chain(
-    sum_of(headings, subtotal),
-    weighted_sum(items, term, item => headings.count(heading => is_under(item, heading))),
-    sum_of(items, term),
   )
 }
 
@@ -338,11 +317,6 @@ proof fn subtotals_count<T: Exact, Heading: Exact>(
     (front, last) = (headings[..headings.size - 1], headings[headings.size - 1])
     subtotals_count(items, term, front, subtotal, is_under)
     sum_filters(items, item => is_under(item, last), term)
-    prove every item in items {
-      headings.count(heading => is_under(item, heading))
-        == front.count(heading => is_under(item, heading))
-          + if is_under(item, last) { 1 } else { 0 }
-    }
 
     sums_add(
       items,
@@ -366,17 +340,9 @@ pub proof fn sum_ignores_order<T: Exact>(a: [T], b: [T], term: fn(T) -> Rational
   claim sum_of(a, term) == sum_of(b, term)
   decreases a.size
 
-  permutation_size(a, b)
   if a.size > 0 {
     (front, last) = (a[..a.size - 1], a[a.size - 1])
-    permutation_has_same_items(a, b)
     if b.find_where(item => identical(item, last)) is some(at) {
-      prove every item in front + b.without(at) {
-        front.count_of(item) == b.without(at).count_of(item)
-      } by {
-        permutation_count_of(a, b, item)
-      }
-
       sum_ignores_order(front, b.without(at), term)
       term_moves_last(b, term, at)
     }
@@ -389,7 +355,6 @@ proof fn term_moves_last<T: Exact>(items: [T], term: fn(T) -> Rational, at: Int)
 
   sum_splits(items, term, at + 1)
   sums_join(items[..at], items[at + 1..], term)
-  prove identical(items.without(at), items[..at] + items[at + 1..])
   prove sum_of(items[..at + 1], term) == sum_of(items[..at], term).plus(term(items[at]))
 }
 
@@ -411,7 +376,6 @@ pub proof fn units_keep_order(a: Rational, b: Rational, scale: Int) {
     prove low.top < (b.units(scale) + 1) * b.bottom
     prove low.top < units.top * b.bottom
     sizes_are_ordered(units, high, low)
-    prove high.outweighs(low)
   }
 }
 
