@@ -122,9 +122,9 @@ pub fn break_down<Group: Key + Copy + Owned, Section: Key + Copy + Owned>(
   prove total.is_pool_of(changes.map(change => change.sides()))
   sections = section_changes(changes, total, section_of)
     else panic("each group has a rate, and their counts fit since the total does")
-  within = fraction.sum_by(sections, section => section.within)
-  inside = fraction.sum_by(sections, section => section.inside)
-  between = fraction.sum_by(sections, section => section.between)
+  within = sum_by(sections, section => section.within)
+  inside = sum_by(sections, section => section.inside)
+  between = sum_by(sections, section => section.between)
   causes = ranked_causes(sections)
   difference = split.effect(total, total)
   proof {
@@ -239,12 +239,28 @@ fn section_change<Group: Key + Copy + Owned, Section: Key + Copy + Owned>(
     section,
     before: pooled.before,
     after: pooled.after,
-    within: fraction.sum_by(groups, group => group.within),
-    inside: fraction.sum_by(groups, group => group.inside),
+    within: sum_by(groups, group => group.within),
+    inside: sum_by(groups, group => group.inside),
     between: try mixes.between(members, pooled, total),
     is_reversal: split.is_reversal(members, pooled),
     groups,
   }
+}
+
+// Adds up each item's term.
+fn sum_by<T: Owned>(items: [T], term: pure fn(T) -> Fraction) -> Fraction {
+  claim result.value().equals(sum_of(items, item => term(item).value()))
+
+  terms = items.map(term)
+  total = fraction.sum(terms)
+  proof rationals.replace_items(
+    total.value(),
+    terms,
+    each => each.value(),
+    items,
+    item => term(item).value(),
+  )
+  total
 }
 
 fn SectionChange.sides(self) -> Sides { Sides { before: @before, after: @after } }

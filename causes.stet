@@ -21,9 +21,14 @@ fn ranked_causes<Group: Copy + Owned, Section: Copy + Owned>(
   claim are_causes_of(result, sections)
 
   var listed = List<Cause<Group, Section>>()
-  for section in sections { listed.append(section.causes()) }
+  for at, section in sections {
+    // The prover can find this, but then loses it after small edits.
+    invariant identical(listed, all_parts(sections[..at]))
 
-  largest_first(listed.filter(cause => cause.amount.sign() != 0))
+    listed.append(section.causes())
+  }
+
+  largest_first(listed.filter(cause => not cause.amount.numerator.is_zero()))
 }
 
 fn largest_first<Group: Copy + Owned, Section: Copy + Owned>(

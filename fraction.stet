@@ -123,22 +123,6 @@ pub fn sum(terms: [Fraction]) -> Fraction {
   total
 }
 
-// Adds up each item's term.
-internal fn sum_by<T: Owned>(items: [T], term: pure fn(T) -> Fraction) -> Fraction {
-  claim result.value().equals(sum_of(items, item => term(item).value()))
-
-  terms = items.map(term)
-  total = sum(terms)
-  proof rationals.replace_items(
-    total.value(),
-    terms,
-    each => each.value(),
-    items,
-    item => term(item).value(),
-  )
-  total
-}
-
 pub fn Fraction.sub(self, other: Fraction) -> Fraction {
   claim never panics except [wrong_gcd, "deep recursion"]
   claim result.is_ratio(
