@@ -31,11 +31,6 @@ pub type Breakdown<Group: Owned, Section: Owned> {
   // Every group's and section's own part that isn't 0. The largest is first, whatever its sign.
   pub readonly causes: List<Cause<Group, Section>>,
 }
-  claim @difference.value().equals(@within.value().plus(@inside.value().plus(@between.value())))
-  claim @within.value().equals(sum_of(@sections, section => section.within.value()))
-  claim @inside.value().equals(sum_of(@sections, section => section.inside.value()))
-  claim @between.value().equals(sum_of(@sections, section => section.between.value()))
-  claim @difference.value().equals(sum_of(@causes, cause => cause.amount.value()))
 
 // One section's pooled counts, and what it contributes to each of the breakdown's parts.
 pub data SectionChange<Group: Owned, Section: Owned> {
@@ -87,6 +82,8 @@ pub fn break_down<Group: Key + Copy + Owned, Section: Key + Copy + Owned>(
       and result.difference.is_ratio(totals.effect_on(totals), totals.scale())
   }
 
+  claim if succeeds { result.adds_up() }
+
   // However the sections are chosen, they only split up the plain comparison's groups and its mix.
   claim if succeeds and compare(before, after) returns plain {
     result.within.value().equals(plain.within.value())
@@ -110,6 +107,11 @@ pub fn break_down<Group: Key + Copy + Owned, Section: Key + Copy + Owned>(
   }
 
   claim if succeeds { are_causes_of(result.causes, result.sections) }
+  claim if succeeds {
+    result.difference.value().equals(sum_of(result.causes, cause => cause.amount.value()))
+  } by {
+    causes_add_up(result)
+  }
 
   rate_before = before.value() else fail :undefined
   rate_after = after.value() else fail :undefined
@@ -125,7 +127,6 @@ pub fn break_down<Group: Key + Copy + Owned, Section: Key + Copy + Owned>(
   within = sum_by(sections, section => section.within)
   inside = sum_by(sections, section => section.inside)
   between = sum_by(sections, section => section.between)
-  causes = ranked_causes(sections)
   difference = split.effect(total, total)
   proof {
     mix = inside.value().plus(between.value())
@@ -140,12 +141,6 @@ pub fn break_down<Group: Key + Copy + Owned, Section: Key + Copy + Owned>(
       between.value(),
     )
     groups_make_the_difference(changes, total, difference, within.value(), mix)
-    causes_add_up(causes, sections, within.value(), inside.value(), between.value())
-    rationals.equals_chain(
-      difference.value(),
-      within.value().plus(mix),
-      sum_of(causes, cause => cause.amount.value()),
-    )
     if compare(before, after) returns plain {
       rationals.equals_chain(
         within.value(),
@@ -165,7 +160,7 @@ pub fn break_down<Group: Key + Copy + Owned, Section: Key + Copy + Owned>(
     between,
     is_reversal: split.is_reversal(pairs.values(), total),
     is_merged_reversal: split.is_reversal(sections.map(section => section.sides()), total),
-    causes,
+    causes: ranked_causes(sections),
     sections,
   }
 }
@@ -311,6 +306,14 @@ spec fn SectionChange.follows_from_groups(self, total: Sides) -> Bool {
     and @adds_up()
     and mixes.is_between(@between, members, @sides(), total)
     and @is_reversal == @sides().goes_against(members)
+}
+
+// Whether the three parts add up to the difference, and the sections to each part.
+spec fn Breakdown.adds_up(self) -> Bool {
+  @difference.value().equals(@within.value().plus(@inside.value().plus(@between.value())))
+    and @within.value().equals(sum_of(@sections, section => section.within.value()))
+    and @inside.value().equals(sum_of(@sections, section => section.inside.value()))
+    and @between.value().equals(sum_of(@sections, section => section.between.value()))
 }
 
 spec fn SectionChange.adds_up(self) -> Bool {

@@ -237,22 +237,20 @@ proof fn groups_make_the_difference<Group: Owned>(
 
 // Leaving out the zeros and ranking the rest doesn't change what the parts add up to.
 proof fn causes_add_up<Group: Copy + Owned, Section: Copy + Owned>(
-  causes: [Cause<Group, Section>],
-  sections: [SectionChange<Group, Section>],
-  within: Rational,
-  inside: Rational,
-  between: Rational,
+  change: Breakdown<Group, Section>,
 ) {
-  spec sum = sum_of(causes, cause => cause.amount.value())
-  spec withins = sum_of(sections, listed => listed.within.value())
-  spec insides = sum_of(sections, listed => listed.inside.value())
-  spec betweens = sum_of(sections, listed => listed.between.value())
+  spec sum = sum_of(change.causes, cause => cause.amount.value())
 
-  require are_causes_of(causes, sections), every listed in sections { listed.adds_up() }
-  require within.equals(withins), inside.equals(insides), between.equals(betweens)
+  require change.adds_up(), are_causes_of(change.causes, change.sections)
+  require every listed in change.sections { listed.adds_up() }
 
-  claim sum.equals(within.plus(inside.plus(between)))
+  claim change.difference.value().equals(sum)
 
+  (causes, sections) = (change.causes, change.sections)
+  (within, inside, between) = (change.within.value(), change.inside.value(), change.between.value())
+  withins = sum_of(sections, listed => listed.within.value())
+  insides = sum_of(sections, listed => listed.inside.value())
+  betweens = sum_of(sections, listed => listed.between.value())
   parts = all_parts(sections)
   rationals.sum_ignores_order(
     causes,
@@ -288,6 +286,7 @@ proof fn causes_add_up<Group: Copy + Owned, Section: Copy + Owned>(
   )
   rationals.replace_addends(mix, insides, inside, betweens, between)
   rationals.replace_addends(sum, withins, within, mix, inside.plus(between))
+  rationals.equals_chain(change.difference.value(), within.plus(inside.plus(between)), sum)
 }
 
 proof fn all_parts_add_up<Group: Copy + Owned, Section: Copy + Owned>(
