@@ -34,6 +34,7 @@ None.
 - A flag goes by the groups that have a rate on both sides, and there has to be at least one. A
   level group or a level total turns it off, however small the group. One shared group can raise
   it, though all the others appear or vanish.
+- `big`'s greatest common divisor is trusted, with a check at run time and a warning in README.md.
 - A group that's 0 out of 0 is the same as one that was never counted, and isn't listed.
 - Groups are listed in the order that they were first counted. `==` ignores that order.
 - An `add` or an `add_all` that fails changes nothing.
@@ -55,5 +56,6 @@ A breakdown by section:
   its sign. Ties go section by section, its between first, then group by group, within before inside.
 - There's a flag for the plain comparison, one for the rates merged into sections, and one for each
   section's own groups. A section that appears or vanishes isn't flagged.
+- The function that gives a group its section is called once for each group.
 - It's refused just when the plain comparison is, for the same reason.
 - It has to be usable on 100,000 groups, in few sections or many.

@@ -45,6 +45,7 @@ A group can be a Text, a number, your own variant, a tuple or any other key of a
 | `rate.sizes()` | Gives a Map of the denominators that aren't 0, to use as a standard | |
 | `rate.reweighted(standard)` | Gives the rate that groups of the standard's sizes would have | the standard omits a group (a size of 0 leaves one out), needs an undefined rate, has a negative size or adds up to 0 |
 | `rates.compare(before, after)` | Splits `after - before` | either rate is undefined, or a group has counts like 3 out of 0 |
+| `rates.break_down(before, after, section_of)` | Splits it further, by section | `compare` would, and for the same reason |
 
 A `Fraction` has `to_percent(places)`, `to_fixed(places)` and `to_float()`, which are the only calls
 that round. It also has `add`, `sub`, `mul`, `div`, `neg`, `sign`, `compare` and `==`.
@@ -61,6 +62,67 @@ Kitagawa's, in which a group's share is its denominator over the total one:
 `is_reversal` flags Simpson's paradox: the total rose though every group fell, or the other way
 around. It goes by the groups that have a rate on both sides, and is false if there are none, or if
 one of them stayed exactly level.
+
+## Breaking a comparison down by section
+With groups such as (region, product), `mix` doesn't say whether orders moved between regions, or
+between products inside a region. `break_down` does. Like `regroup`, it takes a function that gives
+each group its section.
+
+```stet
+import stats/rates { Rate }
+
+fn main() {
+  may = Rate<(Text, Text)>.of([
+    (("north", "books"), 30, 600),
+    (("north", "shoes"), 60, 200),
+    (("south", "books"), 10, 100),
+    (("south", "shoes"), 40, 100),
+  ])
+  june = Rate<(Text, Text)>.of([
+    (("north", "books"), 8, 200),
+    (("north", "shoes"), 50, 200),
+    (("south", "books"), 12, 150),
+    (("south", "shoes"), 162, 450),
+  ])
+
+  change = rates.break_down(may, june, ((region, _)) => region)
+  Console.print(change.difference.to_percent(2))  // 9.20%: the return rate rose,
+  Console.print(change.within.to_percent(2))      // -2.75%: though every group did better,
+  Console.print(change.inside.to_percent(2))      // 6.35%: since each region moved toward shoes,
+  Console.print(change.between.to_percent(2))     // 5.60%: and orders moved south.
+
+  // south between 3.41%, north shoes inside 2.19%, north between 2.19%
+  for cause in change.causes.first_items(3) {
+    name = if cause.group is some((region, product)) { "{region} {product}" } else { cause.section }
+    Console.print("{name} {cause.kind} {cause.amount.to_percent(2)}")
+  }
+}
+```
+
+`difference` is `after - before`, and is exactly `within + inside + between`. `within` is the plain
+comparison's, and the other two add up to its `mix`. A section's share is its denominator over the
+total one, and a group's local share is its denominator over its section's. A rate or a local share
+that's undefined on one side takes the other side's value.
+
+- A group's `inside` is its section's mean share × the change in its local share × (its mean rate −
+  its section's mean rate). So it's positive if a group with a high rate for its section gained
+  ground there, or one with a low rate lost ground.
+- A section's `between` is the change in its share × (its typical rate − the mean overall rate). Its
+  typical rate adds up its groups' mean rates, each times its mean local share. A section that
+  appears or vanishes counts wholly here.
+
+| Field | What it has |
+|-|-|
+| `sections` | Each `section`, with its pooled counts `before` and `after`, its three parts, its `is_reversal` and its `groups`. They go by their first groups |
+| a section's `groups` | Each `group`, with its counts, `within` and `inside`, in the plain comparison's order |
+| `causes` | Each group's `within` and `inside` and each section's `between`, unless it's 0. A cause has a `kind`, a `section`, a `group` (none for a between) and an `amount` |
+| `is_reversal` | The plain comparison's flag |
+| `is_merged_reversal` | The flag for the two rates merged into sections |
+| a section's `is_reversal` | The flag for its own groups compared alone. It's false if the section appears or vanishes |
+
+The largest cause comes first, whatever its sign. Ties go section by section, its between first, then
+group by group, within before inside. Every amount is a change in the overall rate, so a section's
+three parts don't add up to the change in its own rate.
 
 ## What's proved
 **Counting**
@@ -88,6 +150,21 @@ one of them stayed exactly level.
 - `is_reversal` is true for every reversal as it's defined above, and for nothing else. When it's
   true, the total did move, and `within` doesn't go the same way.
 
+**Breaking down**
+- The three parts add up to the true difference, and so do the causes. Groups add up to their
+  section, and sections to the totals.
+- However you choose sections, `within` is the plain comparison's, and `inside` plus `between` is its
+  `mix`. They're `==` too. †
+- Each section is listed once, with its pooled counts and just its own groups. Those have the order,
+  the counts and the `within` that the plain comparison gives them.
+- Each `inside` and `between` follows its formula above. A section whose share didn't change has no
+  `between`, and a group whose local share didn't change has no `inside`.
+- Each flag is true for every reversal of its kind, and for nothing else.
+- `causes` has each part that isn't 0 once, with its own kind, section and group. Two causes' sizes
+  are compared exactly, but the order of the list is only tested.
+- Swapping the sides only changes the sign of those two formulas. That it does the same to a whole
+  breakdown is only tested.
+
 **Fractions**
 - Their arithmetic and their `compare` are exact.
 - They're in lowest terms, so two are `==` just when they're the same number, and
@@ -107,17 +184,19 @@ one of them stayed exactly level.
   wrong one could cause a panic or leave a fraction unreduced, but couldn't change its value.
 - They don't cover running out of memory, stack or time. A sum of n groups recurses log2(n) deep.
   Nothing limits `places`, so limit one that comes from outside.
-- Each is checked with Int or Text groups. Those of `filter` and `regroup` are for a closure that
-  looks its answer up in any table, and not for one that panics or has effects.
+- Each is checked with Int or Text groups. Those of `filter`, `regroup` and `break_down` are for a
+  closure that looks its answer up in any table, and not for one that panics or has effects.
 - To have a claim about counts proved for your own types, state it on a function of yours that makes
-  the call. The claims marked †, and those about a weighted mean, a group's parts or decimal text,
-  use terms that are private to this package, so you can't restate them.
-- A program that says `must not panic` can't make calls that reduce a fraction, such as `compare` and
-  `reweighted`, because of the check on `gcd`. One that says `must only panic explicitly` can.
+  the call. The claims marked †, and those about a weighted mean, a group's or a breakdown's parts or
+  decimal text, use terms that are private to this package, so you can't restate them.
+- A program that says `must not panic` can't make calls that reduce a fraction, such as `compare`,
+  `break_down` and `reweighted`, because of the check on `gcd`. One that says
+  `must only panic explicitly` can.
 
-These are only tested, by examples or against a plain model: the order in which groups are listed,
-that swapping a comparison's sides only changes the signs of its parts, a fraction's float, that its
-decimal text has no extra zeros in front, that pooling takes linear time, and the wording of errors.
+These are only tested, by examples or against a plain model: the order in which groups, sections and
+causes are listed, that swapping a comparison's sides only changes the signs of its parts, a
+fraction's float, that its decimal text has no extra zeros in front, that pooling takes linear time,
+and the wording of errors.
 [tests/model.tests](tests/model.tests) also checks the answers independently of the claims, with up
 to 40 groups and with counts up to the largest Int.
 
@@ -129,3 +208,14 @@ Exact sums get longer with each group, so comparing and reweighting take more th
 [bench/main.stet](bench/main.stet), with denominators of up to a million, comparing took 8 ms for
 1,000 groups, 3 s for 100,000 and 55 s for a million. With denominators of up to 1,000, a million
 groups took 2 s.
+
+A breakdown takes up to about three times as long as a comparison. These times are from the same
+benchmark on a slower machine, where they varied by up to half from run to run. The run with 100,000
+groups used under 200 MB.
+
+| Groups | Denominators up to | `compare` | 2 sections | 1,000 sections | 2 groups in each section | 1 group in each |
+|-:|-:|-:|-:|-:|-:|-:|
+| 1,000 | 1,000,000 | 13 ms | 24 ms | 21 ms | 34 ms | 20 ms |
+| 100,000 | 1,000 | 0.5 s | 1.3 s | 1.0 s | 1.3 s | 1.3 s |
+| 100,000 | 1,000,000 | 6 s | 9 s | 7 s | 11 s | 5 s |
+| 1,000,000 | 1,000 | 5 s | 16 s | 16 s | 18 s | 14 s |
