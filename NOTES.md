@@ -1,7 +1,10 @@
 # Notes
 
 ## Open questions
-None.
+- Is the other row of a short comparison the sum of its groups' parts, or is it split afresh from its
+  pooled counts? The ticket's cases fit both. It's the sum, since a fresh split would report a move
+  between two small groups as a change within groups, against rule 6. For the same reason, the flag
+  (rule 7) and the refusals go by the groups, and not by the rows.
 
 ## Rules that must always hold
 1. Pooling gives me exactly the sum of my counts, in whatever order I pool them. So does merging
@@ -11,7 +14,7 @@ None.
 4. A reweighted rate depends on my groups' rates and on the standard, and not on my groups' sizes.
    It only leaves a group out if I ask it to.
 5. The two parts of a difference add up exactly to the whole. Each of my groups is listed once, with
-   its own counts, and the groups' parts add up to those two.
+   its own counts unless it's in an other row, and the groups' parts add up to those two.
 6. A change of mix alone is never reported as a change within groups, nor the other way around.
 7. I'm told whenever every group moves one way and the total moves the other, and only then.
 8. Two fractions are `==` just when they're the same number.
@@ -22,6 +25,8 @@ None.
 11. One kind of mix is never reported as the other. A section whose share didn't change has no
     between, and a group whose local share didn't change has no inside.
 12. Swapping the sides only changes the sign of each part.
+13. In a short comparison, each of my groups is in exactly one row, so the rows' counts add up to my
+    totals on both sides. The rows' parts, with the other row's, add up exactly to within and to mix.
 
 ## Other rules
 - A numerator may exceed its denominator, also after a subgroup is taken away: 9 out of 10, less 0
@@ -59,3 +64,13 @@ A breakdown by section:
 - The function that gives a group its section is called once for each group.
 - It's refused just when the plain comparison is, for the same reason.
 - It has to be usable on 100,000 groups, in few sections or many.
+
+A short comparison:
+- A group is small if its denominator is below the size on both sides. A side that never counted it
+  has 0, and a size of 0 or less makes no group small.
+- The groups that aren't small keep the plain comparison's rows, in its order.
+- There's an other row just when some group is small. It isn't a group. It names the small groups in
+  the plain comparison's order, pools their counts, and adds up their withins and their mixes.
+- The size never changes the rates, the difference, within, mix, the flag or a refusal. They're the
+  plain comparison's, so a small group like 3 out of 0 is still refused by name.
+- On 100,000 groups it has to take about as long as the plain comparison.
