@@ -1,17 +1,10 @@
-import ./helpers { over }
+import ./helpers { over, points }
 
 // A region and a product.
 type Line = (Text, Text)
 
 fn by_region(before: Rate<Line>, after: Rate<Line>) -> Breakdown<Line, Text> {
   break_down(before, after, ((region, _)) => region)
-}
-
-// Writes an amount in percentage points. It has to be exact in the places that are written.
-fn points(amount: Fraction) -> Text {
-  scaled = amount.mul(over(100, 1))
-  expect scaled.to_fixed(9, :floor) == scaled.to_fixed(9, :ceiling)
-  scaled.to_fixed(9).without_trailing_zeros()
 }
 
 fn totals(change: Breakdown<Line, Text>) -> Text {
