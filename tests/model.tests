@@ -224,6 +224,33 @@ fn check_breakdown(before: [Row], after: [Row], labels: [Int]) -> rates.Breakdow
   actual
 }
 
+fn check_short_comparison(before: [Row], after: [Row], limit: Int) {
+  actual = rates.compare_short(rate_of(before), rate_of(after), limit)
+  plain = rates.compare(rate_of(before), rate_of(after))
+  expect (actual.before, actual.after, actual.difference, actual.within, actual.mix)
+    == (plain.before, plain.after, plain.difference, plain.within, plain.mix)
+  expect actual.is_reversal == reverses(before, after)
+
+  small = counted_groups(before + after)
+    .filter(group => max(size(only(before, group)), size(only(after, group))) < limit)
+  expect actual.groups == plain.groups.filter(row => not small.has(row.group))
+  expect (actual.other is none) == small.is_empty()
+  other = actual.other else return
+
+  all = Both { before, after }
+  expect other.groups == small and all.only(small).has_counts(other.before, other.after)
+  var within = over(0, 1), mix = over(0, 1)
+  for group in small {
+    (rate, weight) = (all.only([group]).rate(), all.only([group]).share_of(all))
+    within = within.plus(rate.change.times(weight.mean))
+    mix = mix.plus(weight.change.times(rate.mean))
+  }
+
+  expect within.matches(other.within) and mix.matches(other.mix)
+  expect total(actual.groups.map(row => row.within)).add(other.within) == actual.within
+  expect total(actual.groups.map(row => row.mix)).add(other.mix) == actual.mix
+}
+
 fn check_pooling(batches: [List<Row>]) {
   rows = batches.flat_map(batch => batch)
   separate = batches.map(batch => rate_of(batch))
@@ -327,6 +354,27 @@ test "a breakdown agrees with the model, or is refused as the comparison is" (
   _ = check_breakdown(before, after, labels)
 }
 
+test "a short comparison agrees with the model, or is refused as the plain one is" (
+  first: List<(Member, Small, Small)>,
+  second: List<(Member, Small, Small)>,
+  drawn: Small,
+) {
+  before = first.map(row => (Int(row.0), Int(row.1), Int(row.2)))
+  after = second.map(row => (Int(row.0), Int(row.1), Int(row.2)))
+  limit = 3 * Int(drawn) - 3
+  (from, to) = (rate_of(before), rate_of(after))
+  _ = rates.compare(from, to) catch reason {
+    _ = rates.compare_short(from, to, limit) catch same {
+      expect same == reason
+      return
+    }
+
+    panic("only the plain comparison was refused")
+  }
+
+  check_short_comparison(before, after, limit)
+}
+
 // Generated rows seldom make a reversal, so this is a small world that has some.
 fn small_tables() -> List<List<Row>> {
   cells: List<(Int, Int)> = [(0, 0), (0, 1), (1, 4), (1, 2), (3, 4), (1, 1)]
@@ -359,6 +407,13 @@ test "a breakdown agrees with the model on every pair of small tables, as a thir
   }
 
   expect is_flagged
+}
+
+test "a short comparison agrees with the model on every pair of small tables, at every size" {
+  limit = each(0..=5)
+  for before in small_tables() {
+    for after in small_tables() { check_short_comparison(before, after, limit) }
+  }
 }
 
 // A positive count of any length up to 56 bits, so that 120 of them still add up to an Int.
@@ -394,6 +449,12 @@ test "a breakdown of many groups and large counts agrees with the model" (seed: 
   _ = check_breakdown(before, after, List.filled_by(40, _ => rng.below(sections)))
 }
 
+test "a short comparison of many groups and large counts agrees with the model" (seed: u64) {
+  var rng = random.new(seed)
+  (before, after) = (random_rows(edit rng), random_rows(edit rng))
+  check_short_comparison(before, after, random_count(edit rng))
+}
+
 test "each call lists groups in the order that they were first counted" (seed: u64) {
   var rng = random.new(seed)
   (first, second) = (random_rows(edit rng), random_rows(edit rng))
@@ -421,4 +482,5 @@ test "counts at the ends of an Int agree with the model" {
   (before, after) = (tables[each(0..4)], tables[each(0..4)])
   _ = check_comparison(before, after)
   _ = check_breakdown(before, after, [0, each(0, 1)])
+  for limit in [Int.min_value(), 2, most] { check_short_comparison(before, after, limit) }
 }
