@@ -38,6 +38,13 @@ fn main() -> u8 {
   timed("plus, then minus", () => "{before.plus(after).minus(before).total}")
   timed("reweighted", () => after.reweighted(before.sizes()).to_fixed(9))
   timed("compare", () => rates.compare(before, after).within.to_fixed(9))
+  for size in [50, largest / 2, largest - largest / 100, Int.max_value()] {
+    timed(
+      "compare_short below {size}",
+      () => rates.compare_short(before, after, size).within.to_fixed(9),
+    )
+  }
+
   for sections in [1, 2, 10, 1_000, groups.ceil_div(2), groups] {
     if 1 <= sections <= groups { time_breakdown(before, after, sections) }
   }

@@ -1,5 +1,6 @@
 // Keeps each way of pooling linear. These would run out of time if a batch cost as much as all the
-// groups that came before it. The last one does the same for a breakdown's sections.
+// groups that came before it. The last two do the same for a breakdown's sections and for a
+// short comparison's other row.
 import rates { Rate }
 
 const customers = 300_000
@@ -44,4 +45,13 @@ test "100,000 groups are broken down, in few sections or many" {
   change = rates.break_down(before, after, group => group % sections)
   expect change.sections.size == sections
   expect change.within.add(change.inside).add(change.between) == change.difference
+}
+
+test "100,000 groups are compared in short, whether some or all of them are small" {
+  size = each(50, 1_000)
+  before = Rate<Int>.of(List.filled_by(100_000, group => (group, group % 7, 10 + group % 97)))
+  after = Rate<Int>.of(List.filled_by(100_000, group => (group, group % 11, 10 + group % 89)))
+  change = rates.compare_short(before, after, size)
+  expect change.other is some(other) and change.groups.size + other.groups.size == 100_000
+  expect change.within.add(change.mix) == change.difference
 }
