@@ -6,7 +6,7 @@ pub module
 // Every guard in the package has to be proved, including those of code that's added later.
 must only panic explicitly
 
-part reweighting, comparing, shortening, breakdown, causes, proofs/breakdown
+part reweighting, comparing, shortening, breakdown, causes, proofs/shortening, proofs/breakdown
 
 import big { Integer }
 import ./counts as counting

@@ -36,6 +36,41 @@ pub fn compare_short<Group: Key + Copy + Owned>(
   after: Rate<Group>,
   size: Int,
 ) -> ShortComparison<Group> fails CompareError<Group> {
+  spec totals = Sides { before: before.total, after: after.total }
+
+  claim never panics except [fraction.wrong_gcd, "deep recursion"]
+  claim succeeds
+    == (totals.has_both_rates()
+      and every group: Group { sides_of(group, before, after).can_be_split() })
+  claim if fails reason and compare(before, after) fails plain { reason == plain }
+  claim if succeeds {
+    result.before.is_ratio(before.total.numerator, before.total.denominator)
+      and result.after.is_ratio(after.total.numerator, after.total.denominator)
+      and result.difference.is_ratio(totals.effect_on(totals), totals.scale())
+  }
+
+  // Sharing a row neither hides a reversal nor makes one up.
+  claim if succeeds {
+    result.is_reversal
+      == (falls_while_groups_rise(before, after) or falls_while_groups_rise(after, before))
+  }
+
+  // The rows are the plain comparison's, with just the small ones combined.
+  claim if succeeds and compare(before, after) returns plain {
+    identical(result.groups, plain.groups.filter(change => not change.is_small(size)))
+      and combines(result.other, plain.groups.filter(change => change.is_small(size)))
+  }
+
+  // No group is lost or shown twice, and nor are any counts.
+  claim if succeeds {
+    every group: Group {
+      result.rows_with(group)
+        == if before.groups.has(group) or after.groups.has(group) { 1 } else { 0 }
+    }
+  }
+
+  claim if succeeds { result.counts_add_up_to(totals) }
+
   rate_before = before.value() else fail :undefined
   rate_after = after.value() else fail :undefined
   total = Sides { before: before.total, after: after.total }
@@ -43,6 +78,20 @@ pub fn compare_short<Group: Key + Copy + Owned>(
   changes = group_changes(pairs, total)
   groups = changes.filter(change => not change.is_small(size))
   small = changes.filter(change => change.is_small(size))
+
+  prove if compare(before, after) returns plain { identical(plain.groups, changes) }
+  prove every i, change in changes { change.sides() == pairs.values()[i] }
+  prove every i, change in changes { change.sides() == sides_of(pairs.keys()[i], before, after) }
+  prove total.is_pool_of(changes.map(change => change.sides()))
+  proof pairs_show_reversal(before, after, pairs)
+  proof counts_divide(changes, size, total)
+  prove every group: Group {
+    groups.count(change => change.group == group)
+        + small.map(change => change.group).count(held => held == group)
+      == if pairs.has(group) { 1 } else { 0 }
+  } by {
+    groups_divide(changes, size, pairs, group)
+  }
 
   // Adding up takes most of the time. Calling `compare` would add the small groups up twice.
   small_parts = add_up(small, proof_only(total))
@@ -61,7 +110,12 @@ pub fn compare_short<Group: Key + Copy + Owned>(
 
 // The row's parts are the sums of its groups' own. Splitting its pooled counts afresh would report
 // a move from one small group to another as a change within groups.
-fn other_row<Group: Copy + Owned>(small: [GroupChange<Group>], parts: Parts) -> OtherRow<Group>? {
+fn other_row<Group: Key + Copy + Owned>(
+  small: [GroupChange<Group>],
+  parts: Parts,
+) -> OtherRow<Group>? {
+  claim combines(result, small)
+
   if small.is_empty() { return none }
   pooled = split.pool(small.map(change => change.sides()))
     else panic("the small groups' counts fit, since the total does")
@@ -75,5 +129,38 @@ fn other_row<Group: Copy + Owned>(small: [GroupChange<Group>], parts: Parts) -> 
 }
 
 fn GroupChange.is_small(self, size: Int) -> Bool {
+  claim result == (max(@before.denominator, @after.denominator) < size)
+  claim if size <= 0 { not result }
+
   @before.denominator < size and @after.denominator < size
+}
+
+// Whether there's a row just if there are small groups, and it has their names and their counts.
+spec fn combines<Group: Key + Copy + Owned>(
+  other: OtherRow<Group>?,
+  small: [GroupChange<Group>],
+) -> Bool {
+  row = other else return small.size == 0
+  small.size > 0
+    and row.groups == small.map(change => change.group)
+    and Sides { before: row.before, after: row.after }.is_pool_of(
+      small.map(change => change.sides())
+    )
+}
+
+// How many times a group is listed, in a row of its own or in the other row.
+spec fn ShortComparison.rows_with<Group: Key + Copy + Owned>(self, group: Group) -> Int {
+  @groups.count(change => change.group == group)
+    + if @other is some(row) { row.groups.count(held => held == group) } else { 0 }
+}
+
+spec fn ShortComparison.counts_add_up_to(self, total: Sides) -> Bool {
+  before = if @other is some(row) { row.before } else { counting.zero }
+  after = if @other is some(row) { row.after } else { counting.zero }
+  total.before.numerator == @groups.sum(change => change.before.numerator) + before.numerator
+    and total.before.denominator
+      == @groups.sum(change => change.before.denominator) + before.denominator
+    and total.after.numerator == @groups.sum(change => change.after.numerator) + after.numerator
+    and total.after.denominator
+      == @groups.sum(change => change.after.denominator) + after.denominator
 }
