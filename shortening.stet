@@ -71,6 +71,16 @@ pub fn compare_short<Group: Key + Copy + Owned>(
 
   claim if succeeds { result.counts_add_up_to(totals) }
 
+  // The rows' parts add up, and to the same totals whatever the size.
+  claim if succeeds { result.adds_up() }
+  claim if succeeds and compare(before, after) returns plain {
+    result.within.value().equals(plain.within.value())
+      and result.mix.value().equals(plain.mix.value())
+  }
+
+  // The other row doesn't mistake either kind of change for the other.
+  claim if succeeds and result.other is some(row) { row.keeps_parts_apart(before, after) }
+
   rate_before = before.value() else fail :undefined
   rate_after = after.value() else fail :undefined
   total = Sides { before: before.total, after: after.total }
@@ -95,16 +105,52 @@ pub fn compare_short<Group: Key + Copy + Owned>(
 
   // Adding up takes most of the time. Calling `compare` would add the small groups up twice.
   small_parts = add_up(small, proof_only(total))
-  parts = add_up(groups, proof_only(total)).add(small_parts)
+  kept_parts = add_up(groups, proof_only(total))
+  parts = kept_parts.add(small_parts)
+  other = other_row(small, small_parts)
+  difference = split.effect(total, total)
+  proof {
+    parts_divide(
+      changes,
+      size,
+      change => change.within.value(),
+      kept_parts.within,
+      small_parts.within,
+      parts.within,
+    )
+    parts_divide(
+      changes,
+      size,
+      change => change.mix.value(),
+      kept_parts.mix,
+      small_parts.mix,
+      parts.mix,
+    )
+    if other is some(row) { parts_stay_apart(row, small, before, after) }
+    groups_make_the_difference(changes, total, difference, parts.within.value(), parts.mix.value())
+    if compare(before, after) returns plain {
+      rationals.equals_chain(
+        parts.within.value(),
+        sum_of(changes, change => change.within.value()),
+        plain.within.value(),
+      )
+      rationals.equals_chain(
+        parts.mix.value(),
+        sum_of(changes, change => change.mix.value()),
+        plain.mix.value(),
+      )
+    }
+  }
+
   ShortComparison {
     before: rate_before,
     after: rate_after,
-    difference: split.effect(total, total),
+    difference,
     within: parts.within,
     mix: parts.mix,
     is_reversal: split.is_reversal(pairs.values(), total),
     groups,
-    other: other_row(small, small_parts),
+    other,
   }
 }
 
@@ -114,7 +160,8 @@ fn other_row<Group: Key + Copy + Owned>(
   small: [GroupChange<Group>],
   parts: Parts,
 ) -> OtherRow<Group>? {
-  claim combines(result, small)
+  claim if are_sums_of(parts, small) { combines(result, small) }
+  claim if result is some(row) { row.within == parts.within and row.mix == parts.mix }
 
   if small.is_empty() { return none }
   pooled = split.pool(small.map(change => change.sides()))
@@ -135,7 +182,8 @@ fn GroupChange.is_small(self, size: Int) -> Bool {
   @before.denominator < size and @after.denominator < size
 }
 
-// Whether there's a row just if there are small groups, and it has their names and their counts.
+// Whether there's a row just if there are small groups, and it has their names, and the sums of
+// their counts and their parts.
 spec fn combines<Group: Key + Copy + Owned>(
   other: OtherRow<Group>?,
   small: [GroupChange<Group>],
@@ -143,9 +191,37 @@ spec fn combines<Group: Key + Copy + Owned>(
   row = other else return small.size == 0
   small.size > 0
     and row.groups == small.map(change => change.group)
+    and are_sums_of(Parts { within: row.within, mix: row.mix }, small)
     and Sides { before: row.before, after: row.after }.is_pool_of(
       small.map(change => change.sides())
     )
+}
+
+spec fn are_sums_of<Group: Owned>(parts: Parts, changes: [GroupChange<Group>]) -> Bool {
+  parts.within.value().equals(sum_of(changes, change => change.within.value()))
+    and parts.mix.value().equals(sum_of(changes, change => change.mix.value()))
+}
+
+// Whether the two parts add up to the difference, and the rows to each part.
+spec fn ShortComparison.adds_up(self) -> Bool {
+  within = if @other is some(row) { row.within.value() } else { whole(0) }
+  mix = if @other is some(row) { row.mix.value() } else { whole(0) }
+  @difference.value().equals(@within.value().plus(@mix.value()))
+    and @within.value().equals(sum_of(@groups, change => change.within.value()).plus(within))
+    and @mix.value().equals(sum_of(@groups, change => change.mix.value()).plus(mix))
+}
+
+// Whether the row has no within if none of its groups' rates changed, and no mix if none of their
+// shares did.
+spec fn OtherRow.keeps_parts_apart<Group: Key + Copy + Owned>(
+  self,
+  before: Rate<Group>,
+  after: Rate<Group>,
+) -> Bool {
+  total = Sides { before: before.total, after: after.total }
+  keep_rates = every group in @groups { sides_of(group, before, after).keeps_rate() }
+  keep_shares = every group in @groups { sides_of(group, before, after).keeps_share_of(total) }
+  (if keep_rates { @within.top() == 0 }) and (if keep_shares { @mix.top() == 0 })
 }
 
 // How many times a group is listed, in a row of its own or in the other row.

@@ -49,3 +49,63 @@ proof fn distinct_count<Group: Key + Copy + Owned>(keys: [Group], group: Group) 
   require keys.all_distinct(key => key)
   claim keys.count(key => key == group) == if keys.has(group) { 1 } else { 0 }
 }
+
+// The subtotals of the small groups and of the rest add up to the total.
+proof fn parts_divide<Group: Owned>(
+  changes: [GroupChange<Group>],
+  size: Int,
+  term: fn(GroupChange<Group>) -> Rational,
+  kept: Fraction,
+  small: Fraction,
+  total: Fraction,
+) {
+  spec kept_sum = sum_of(changes.filter(change => not change.is_small(size)), term)
+  spec small_sum = sum_of(changes.filter(change => change.is_small(size)), term)
+
+  require kept.value().equals(kept_sum),
+    small.value().equals(small_sum),
+    total.is_sum_of(kept, small)
+
+  claim total.value().equals(sum_of(changes, term))
+  claim total.value().equals(kept_sum.plus(small.value()))
+  claim if changes.filter(change => change.is_small(size)).size == 0 {
+    total.value().equals(kept_sum.plus(whole(0)))
+  }
+
+  rationals.sum_filters(changes, change => not change.is_small(size), term)
+  rationals.sum_filters(changes, change => change.is_small(size), term)
+  rationals.sums_add(
+    changes,
+    term,
+    change => if not change.is_small(size) { term(change) } else { whole(0) },
+    change => if change.is_small(size) { term(change) } else { whole(0) },
+  )
+  rationals.replace_addends(total.value(), kept.value(), kept_sum, small.value(), small_sum)
+  rationals.replace_addends(total.value(), kept.value(), kept_sum, small.value(), small.value())
+  rationals.equals_chain(total.value(), kept_sum.plus(small_sum), sum_of(changes, term))
+}
+
+// Each small group keeps the two kinds of change apart, so their row does too.
+proof fn parts_stay_apart<Group: Key + Copy + Owned>(
+  row: OtherRow<Group>,
+  small: [GroupChange<Group>],
+  before: Rate<Group>,
+  after: Rate<Group>,
+) {
+  spec total = Sides { before: before.total, after: after.total }
+
+  require combines(row, small)
+  require every change in small { change.sides() == sides_of(change.group, before, after) }
+  require every change in small { change.parts().explain(change.sides(), total) }
+
+  claim row.keeps_parts_apart(before, after)
+
+  prove every i, change in small { change.sides() == sides_of(row.groups[i], before, after) }
+  if every group in row.groups { sides_of(group, before, after).keeps_rate() } {
+    rationals.zeros_add(small, change => change.within.value(), row.within.value())
+  }
+
+  if every group in row.groups { sides_of(group, before, after).keeps_share_of(total) } {
+    rationals.zeros_add(small, change => change.mix.value(), row.mix.value())
+  }
+}
