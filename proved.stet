@@ -33,6 +33,21 @@ pub fn parts_equal_the_whole(before: Rate<Text>, after: Rate<Text>) -> Bool
   whole == change.difference
 }
 
+// Whatever the size, a short comparison's two parts are `==` to the plain one's.
+pub fn short_equals_plain(before: Rate<Text>, after: Rate<Text>, size: Int) -> Bool
+    fails rates.CompareError<Text> {
+  claim if succeeds and big_gcd_is_right() { result }
+
+  plain = rates.compare(before, after)
+  short = rates.compare_short(before, after, size)
+  proof if big_gcd_is_right() {
+    fraction.equals_by_value(short.within, plain.within)
+    fraction.equals_by_value(short.mix, plain.mix)
+  }
+
+  short.within == plain.within and short.mix == plain.mix
+}
+
 // A function that takes a closure is only proved for the closures that it's given. A table can
 // stand for any function of a rate's groups, so these have `regroup`, `filter` and `break_down`
 // proved for all.
