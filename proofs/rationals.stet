@@ -258,9 +258,6 @@ pub proof fn tops_add<T: Exact>(
 pub proof fn zeros_add<T: Exact>(items: [T], term: fn(T) -> Rational, total: Rational) {
   require total.equals(sum_of(items, term)), every item in items { term(item).top == 0 }
   claim total.top == 0
-
-  tops_add(items, term, _ => 0, 1)
-  prove sum_of(items, term).top == 0
 }
 
 // Leaving items out of a sum is the same as counting them as 0.

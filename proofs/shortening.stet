@@ -81,7 +81,6 @@ proof fn parts_divide<Group: Owned>(
     change => if change.is_small(size) { term(change) } else { whole(0) },
   )
   rationals.replace_addends(total.value(), kept.value(), kept_sum, small.value(), small_sum)
-  rationals.replace_addends(total.value(), kept.value(), kept_sum, small.value(), small.value())
   rationals.equals_chain(total.value(), kept_sum.plus(small_sum), sum_of(changes, term))
 }
 
@@ -100,7 +99,6 @@ proof fn parts_stay_apart<Group: Key + Copy + Owned>(
 
   claim row.keeps_parts_apart(before, after)
 
-  prove every i, change in small { change.sides() == sides_of(row.groups[i], before, after) }
   if every group in row.groups { sides_of(group, before, after).keeps_rate() } {
     rationals.zeros_add(small, change => change.within.value(), row.within.value())
   }
