@@ -45,6 +45,7 @@ A group can be a Text, a number, your own variant, a tuple or any other key of a
 | `rate.sizes()` | Gives a Map of the denominators that aren't 0, to use as a standard | |
 | `rate.reweighted(standard)` | Gives the rate that groups of the standard's sizes would have | the standard omits a group (a size of 0 leaves one out), needs an undefined rate, has a negative size or adds up to 0 |
 | `rates.compare(before, after)` | Splits `after - before` | either rate is undefined, or a group has counts like 3 out of 0 |
+| `rates.compare_short(before, after, size)` | Does the same, with one row for the small groups | `compare` would, and for the same reason |
 | `rates.break_down(before, after, section_of)` | Splits it further, by section | `compare` would, and for the same reason |
 
 A `Fraction` has `to_percent(places)`, `to_fixed(places)` and `to_float()`, which are the only calls
@@ -62,6 +63,36 @@ Kitagawa's, in which a group's share is its denominator over the total one:
 `is_reversal` flags Simpson's paradox: the total rose though every group fell, or the other way
 around. It goes by the groups that have a rate on both sides, and is false if there are none, or if
 one of them stayed exactly level.
+
+## Showing small groups as one row
+`compare_short` combines the groups whose denominators are below a size on both sides. A side that
+never counted a group has 0, so a size of 0 or less combines nothing.
+
+```stet
+import stats/rates { Rate }
+
+fn main() {
+  may = Rate<Text>.of([("books", 40, 800), ("hats", 1, 20), ("shoes", 48, 160), ("belts", 3, 20)])
+  june = Rate<Text>.of([("books", 16, 400), ("hats", 4, 40), ("shoes", 130, 520), ("belts", 8, 40)])
+
+  change = rates.compare_short(may, june, 50)
+  for row in change.groups {  // books -0.6% -1.8%, and then shoes -1.7% 9.9%
+    Console.print("{row.group} {row.within.to_percent(1)} {row.mix.to_percent(1)}")
+  }
+
+  if change.other is some(row) {  // hats, belts 0.3% 0.5%
+    Console.print("{row.groups.join(", ")} {row.within.to_percent(1)} {row.mix.to_percent(1)}")
+  }
+}
+```
+
+`groups` has the plain comparison's rows for the groups that aren't small. `other` is none if no group
+is small. Otherwise it has the small `groups`, their pooled counts `before` and `after`, and the sums
+of their `within` and their `mix`. Both lists are in the plain comparison's order.
+
+The size only changes the rows. `before`, `after`, `difference`, `within`, `mix` and `is_reversal`
+are the plain comparison's, and still go by each small group. So if orders only move from one small
+group to another, the other row's pooled rate may change, but its `within` is 0.
 
 ## Breaking a comparison down by section
 With groups such as (region, product), `mix` doesn't say whether orders moved between regions, or
@@ -150,6 +181,17 @@ three parts don't add up to the change in its own rate.
 - `is_reversal` is true for every reversal as it's defined above, and for nothing else. When it's
   true, the total did move, and `within` doesn't go the same way.
 
+**Showing small groups as one row**
+- Each group is in exactly one row, and the rows' counts add up to the totals on both sides.
+- The rows' parts, with the other row's, add up to `within` and to `mix`, and those to the true
+  difference.
+- The groups that aren't small have the plain comparison's rows, in its order. There's an other row
+  just when some group is small. It lists those in that order, with the sums of their counts and parts.
+- The other row has no `within` if none of its groups' rates changed, and no `mix` if none of their
+  shares did.
+- Whatever the size, the two rates, the flag, `within` and `mix` are the plain comparison's. The two
+  parts are `==` to its own too. †
+
 **Breaking down**
 - The three parts add up to the true difference, and so do the causes. Groups add up to their
   section, and sections to the totals.
@@ -187,10 +229,10 @@ three parts don't add up to the change in its own rate.
 - Each is checked with Int or Text groups. Those of `filter`, `regroup` and `break_down` are for a
   closure that looks its answer up in any table, and not for one that panics or has effects.
 - To have a claim about counts proved for your own types, state it on a function of yours that makes
-  the call. The claims marked †, and those about a weighted mean, a group's or a breakdown's parts or
+  the call. The claims marked †, and those about a weighted mean, a row's or a breakdown's parts or
   decimal text, use terms that are private to this package, so you can't restate them.
 - A program that says `must not panic` can't make calls that reduce a fraction, such as `compare`,
-  `break_down` and `reweighted`, because of the check on `gcd`. One that says
+  `compare_short`, `break_down` and `reweighted`, because of the check on `gcd`. One that says
   `must only panic explicitly` can.
 
 These are only tested, by examples or against a plain model: the order in which groups, sections and
@@ -208,6 +250,10 @@ Exact sums get longer with each group, so comparing and reweighting take more th
 [bench/main.stet](bench/main.stet), with denominators of up to a million, comparing took 8 ms for
 1,000 groups, 3 s for 100,000 and 55 s for a million. With denominators of up to 1,000, a million
 groups took 2 s.
+
+A short comparison takes about as long as the plain one, however many groups are small. On 100,000
+groups, both took 0.5 s with denominators of up to 1,000. With denominators of up to a million, it
+took 4.5 to 6.8 s where `compare` took 5.4 to 6 s.
 
 A breakdown takes up to about three times as long as a comparison. These times are from the same
 benchmark on a slower machine, where they varied by up to half from run to run. The run with 100,000
