@@ -249,6 +249,9 @@ fn check_short_comparison(before: [Row], after: [Row], limit: Int) {
   expect within.matches(other.within) and mix.matches(other.mix)
   expect total(actual.groups.map(row => row.within)).add(other.within) == actual.within
   expect total(actual.groups.map(row => row.mix)).add(other.mix) == actual.mix
+
+  swapped = rates.compare_short(rate_of(after), rate_of(before), limit).other
+  expect swapped is some(row) and (row.within, row.mix) == (other.within.neg(), other.mix.neg())
 }
 
 fn check_pooling(batches: [List<Row>]) {
