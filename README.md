@@ -156,6 +156,9 @@ group by group, within before inside. Every amount is a change in the overall ra
 three parts don't add up to the change in its own rate.
 
 ## What's proved
+A † marks a rule that also needs Stet's `big` package to find greatest common divisors correctly,
+which is only tested. [Where the proofs stop](#where-the-proofs-stop) has that and the other limits.
+
 **Counting**
 - A rate holds exactly the counts that it was given, and its total is the sum of its groups. It's
   undefined exactly when its denominator is 0.
@@ -178,34 +181,38 @@ three parts don't add up to the change in its own rate.
   parts add up to `within` and to `mix`.
 - `within` is only positive if some group's rate rose, and only negative if one fell. `mix` is 0 if
   no group's share changed.
-- `is_reversal` is true for every reversal as it's defined above, and for nothing else. When it's
-  true, the total did move, and `within` doesn't go the same way.
+- `is_reversal` is true just when the total moved one way and every group with a rate on both sides
+  moved the other. There has to be such a group, and one that stayed level turns the flag off, however
+  small it is. When the flag is true, `within` doesn't go the total's way.
 
 **Showing small groups as one row**
 - Each group is in exactly one row, and the rows' counts add up to the totals on both sides.
-- The rows' parts, with the other row's, add up to `within` and to `mix`, and those to the true
-  difference.
+- The rows' parts, with the other row's, add up to `within` and to `mix`. Those two add up to the
+  true difference.
 - The groups that aren't small have the plain comparison's rows, in its order. There's an other row
-  just when some group is small. It lists those in that order, with the sums of their counts and parts.
+  just when some group is small. It lists the small groups in that order, and has the sums of their
+  counts and parts.
 - The other row has no `within` if none of its groups' rates changed, and no `mix` if none of their
   shares did.
-- Whatever the size, the two rates, the flag, `within` and `mix` are the plain comparison's. The two
-  parts are `==` to its own too. †
+- The size never changes the two rates, `within`, `mix` or the flag, which are the plain comparison's.
+  So the flag goes by every group, and not by the rows that are shown.
+- Checking `within` or `mix` against the plain comparison's with `==` gives true. †
 
 **Breaking down**
 - The three parts add up to the true difference, and so do the causes. Groups add up to their
   section, and sections to the totals.
 - However you choose sections, `within` is the plain comparison's, and `inside` plus `between` is its
-  `mix`. They're `==` too. †
+  `mix`.
+- Checking either of those with `==` gives true. †
 - Each section is listed once, with its pooled counts and just its own groups. Those have the order,
   the counts and the `within` that the plain comparison gives them.
 - Each `inside` and `between` follows its formula above. A section whose share didn't change has no
   `between`, and a group whose local share didn't change has no `inside`.
-- Each flag is true for every reversal of its kind, and for nothing else.
-- `causes` has each part that isn't 0 once, with its own kind, section and group. Two causes' sizes
-  are compared exactly, but the order of the list is only tested.
-- Swapping the sides only changes the sign of those two formulas. That it does the same to a whole
-  breakdown is only tested.
+- Swapping the sides only changes the sign of the formulas for `inside` and `between`.
+- Each of the three flags follows the rule for `is_reversal`, applied to all the groups, to the
+  sections or to one section's groups.
+- `causes` has each part that isn't 0 once, with its own kind, section and group. That the largest
+  comes first is only tested.
 
 **Fractions**
 - Their arithmetic and their `compare` are exact.
@@ -215,30 +222,35 @@ three parts don't add up to the change in its own rate.
   reads back as its exact value, rounded once, in the way and to the places that you asked for.
 
 **Failures**
-- Each call fails in just the cases in the table above. The reason that it gives is true, and a group
-  that it names is at fault.
-- No counts or standard can make a call in that table panic, nor one of the methods of `Fraction`
-  that are listed below it. †
+- Each call fails in just the cases that the table in [Using it](#using-it) gives. Its reason is true,
+  and a group that it names is at fault.
+- No counts or standard can cause a panic in those calls, or in the methods of `Fraction` that are
+  listed below that table. †
 
 ### Where the proofs stop
-- † These hold if the `gcd` of Stet's `big` package is right. That's only tested, here against
-  Euclid's algorithm. Each of its answers is also checked at run time to be a common divisor, so a
-  wrong one could cause a panic or leave a fraction unreduced, but couldn't change its value.
-- They don't cover running out of memory, stack or time. A sum of n groups recurses log2(n) deep.
-  Nothing limits `places`, so limit one that comes from outside.
-- Each is checked with Int or Text groups. Those of `filter`, `regroup` and `break_down` are for a
-  closure that looks its answer up in any table, and not for one that panics or has effects.
-- To have a claim about counts proved for your own types, state it on a function of yours that makes
-  the call. The claims marked †, and those about a weighted mean, a row's or a breakdown's parts or
-  decimal text, use terms that are private to this package, so you can't restate them.
-- A program that says `must not panic` can't make calls that reduce a fraction, such as `compare`,
-  `compare_short`, `break_down` and `reweighted`, because of the check on `gcd`. One that says
-  `must only panic explicitly` can.
+- The rules marked † rely on `big`'s `gcd`, which is tested here against Euclid's algorithm. Each of
+  its answers is also checked at run time to be a common divisor. So a wrong one could cause a panic
+  or leave a fraction unreduced, but couldn't change its value.
+- The proofs don't cover running out of memory, stack or time. A sum of n groups recurses log2(n)
+  deep. Nothing limits `places`, so limit one that comes from outside.
+- Each rule is proved for Int or Text groups. Other groups, such as the tuples in the example above,
+  run the same code, but aren't proved.
+- The rules of `filter`, `regroup` and `break_down` are proved for a function whose answer depends on
+  the group alone, and not for one that panics or has effects.
+- To prove a rule about counts for your own type of group, put a claim on a function of yours that
+  makes the call. You can't do that for the rules marked †, or for those about a weighted mean, a row's
+  or a breakdown's parts or decimal text, since their terms are private to this package.
+- Because of the check on `gcd`, a program that says `must not panic` can't call anything that reduces
+  a fraction. That includes `value`, `reweighted`, `compare`, `compare_short`, `break_down` and a
+  fraction's `add`, `sub`, `mul` and `div`. One that says `must only panic explicitly` can.
 
-These are only tested, by examples or against a plain model: the order in which groups, sections and
-causes are listed, that swapping a comparison's sides only changes the signs of its parts, a
-fraction's float, that its decimal text has no extra zeros in front, that pooling takes linear time,
-and the wording of errors.
+These are only tested, by examples or against a plain model:
+- the order of a rate's groups, of the plain comparison's rows, of sections and of causes
+- that swapping the sides of a whole comparison or breakdown only changes the signs of its parts
+- `to_float`, and that decimal text has no extra zeros in front
+- that pooling takes linear time
+- the wording of errors
+
 [tests/model.tests](tests/model.tests) also checks the answers independently of the claims, with up
 to 40 groups and with counts up to the largest Int.
 
