@@ -1,10 +1,7 @@
 # Notes
 
 ## Open questions
-- Is the other row of a short comparison the sum of its groups' parts, or is it split afresh from its
-  pooled counts? The ticket's cases fit both. It's the sum, since a fresh split would report a move
-  between two small groups as a change within groups, against rule 6. For the same reason, the flag
-  (rule 7) and the refusals go by the groups, and not by the rows.
+None.
 
 ## Rules that must always hold
 1. Pooling gives me exactly the sum of my counts, in whatever order I pool them. So does merging
@@ -70,7 +67,9 @@ A short comparison:
   has 0, and a size of 0 or less makes no group small.
 - The groups that aren't small keep the plain comparison's rows, in its order.
 - There's an other row just when some group is small. It isn't a group. It names the small groups in
-  the plain comparison's order, pools their counts, and adds up their withins and their mixes.
+  the plain comparison's order, pools their counts, and adds up their withins and their mixes. It
+  isn't split afresh, which would report a move between two small groups as a change within groups.
+- The flag and the refusals go by the groups, and not by the rows.
 - The size never changes the rates, the difference, within, mix, the flag or a refusal. They're the
   plain comparison's, so a small group like 3 out of 0 is still refused by name.
 - On 100,000 groups it has to take about as long as the plain comparison.
