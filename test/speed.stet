@@ -1,0 +1,50 @@
+// Runs users' loops at their real sizes. Each has to get its exact answer in under 10 s.
+import rates { Fraction, Rate }
+
+fn check(what: Str, is_right: Bool) {
+  if not is_right { panic("wrong answer: {what}") }
+}
+
+fn timed<T, E>(job: Str, work: fn() -> T fails E) -> T fails E {
+  start = Clock.monotonic()
+  answer = work()
+  time = Clock.monotonic() - start
+  Console.print("{job}: {time}")
+  if time >= 10s { panic("{job} took {time}") }
+  answer
+}
+
+fn work_with_rows() {
+  before = Rate<Int>.of(List.filled_by(20_000, g => (g, g % 7, 10 + g * 7919 % 100_000)))
+  after = Rate<Int>.of(List.filled_by(20_000, g => (g, g % 11, 10 + g * 104_729 % 100_000)))
+  change = rates.compare(before, after)
+
+  var total = Fraction.from_int(0)
+  timed("adding the rows", () => {
+    for row in change.groups { total = total.add(row.within) }
+  })
+
+  check("the rows' total", total == change.within and total.to_fixed(12) == "0.000128075048")
+
+  timed("subtracting the rows", () => {
+    for row in change.groups { total = total.sub(row.within) }
+  })
+
+  check("what's left", total == Fraction.from_int(0))
+
+  shares = timed("dividing the rows", () => {
+    change.groups.map(row => row.within.div(change.within)?.to_percent(2) else "")
+  })
+
+  percents = shares.map(share => share.trim_suffix("%").to_float() else panic("a share is missing"))
+  check("the largest share", percents.find_max_by(n => n) == 16_642 and shares[16_642] == "12.27%")
+  check("the least share", percents.find_min_by(n => n) == 543 and shares[543] == "-3.92%")
+
+  signs = timed("multiplying the rows", () => {
+    change.groups.map(row => row.within.mul(change.within).sign())
+  })
+
+  check("the products' signs", signs == change.groups.map(row => row.within.sign()))
+}
+
+fn main() { work_with_rows() }
