@@ -28,6 +28,53 @@ test "arithmetic is exact" {
   expect over(2, 3).div(over(-4, 9)) == over(-3, 2)
 }
 
+test "the answers of arithmetic are in lowest terms" {
+  expect "{over(1, 6).add(over(1, 3))}" == "1/2"
+  expect "{over(1, 6).add(over(1, 10))}" == "4/15"
+  expect "{over(5, 12).sub(over(5, 12))}" == "0"
+  expect "{over(4, 9).mul(over(3, 8))}" == "1/6"
+  expect "{over(4, 9).mul(over(0, 1))}" == "0"
+  expect over(4, 9).div(over(-2, 3)) is some(quotient) and "{quotient}" == "-2/3"
+  expect over(4, 9).div(over(0, 1)) is none
+}
+
+// Short or long numbers, made of so few primes that they often share some.
+fn smooth_number(edit rng: random.Rng) -> Integer {
+  var product = Integer.from_int(1)
+  for prime in [2, 3, 5, (1 << 31) - 1, (1 << 61) - 1] {
+    if rng.below(2) == 0 {
+      product = product.mul(Integer.from_int(prime).pow(1 + rng.below(3)))
+    }
+  }
+
+  product
+}
+
+fn smooth_fraction(edit rng: random.Rng) -> Fraction {
+  ratio(smooth_number(edit rng).mul_int(rng.below(7) - 3), smooth_number(edit rng))
+}
+
+fn Fraction.is_lowest_form_of(self, top: Integer, bottom: Integer) -> Bool {
+  @numerator.mul(bottom) == top.mul(@denominator)
+    and @denominator.sign() == 1
+    and @numerator.magnitude.gcd(@denominator.magnitude).to_u64() == 1
+}
+
+test "arithmetic gives the schoolbook answer in lowest terms, at any length" (seed: u64) {
+  var rng = random.new(seed)
+  for _ in 0..20 {
+    (x, y) = (smooth_fraction(edit rng), smooth_fraction(edit rng))
+    (a, b, c, d) = (x.numerator, x.denominator, y.numerator, y.denominator)
+    expect x.add(y).is_lowest_form_of(a.mul(d).add(c.mul(b)), b.mul(d))
+    expect x.sub(y).is_lowest_form_of(a.mul(d).sub(c.mul(b)), b.mul(d))
+    expect x.mul(y).is_lowest_form_of(a.mul(c), b.mul(d))
+    expect x.div(y)?.is_lowest_form_of(a.mul(d), b.mul(c)) else c.is_zero()
+
+    // In these, the most has to cancel.
+    expect x.add(y).sub(y) == x and x.sub(x) == over(0, 1)
+  }
+}
+
 test "each operation undoes its opposite" (a: Int, b: NonZero, c: NonZero, d: NonZero) {
   x = over(a, b)
   y = over(c, d)

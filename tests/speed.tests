@@ -1,7 +1,7 @@
-// Keeps each way of pooling linear. These would run out of time if a batch cost as much as all the
-// groups that came before it. The last two do the same for a breakdown's sections and for a
-// short comparison's other row.
-import rates { Rate }
+// Keeps a call on something small from costing as much as the large thing that it meets. Most of
+// these tests would run out of time if it did.
+import random
+import rates { Fraction, Rate }
 
 const customers = 300_000
 
@@ -54,4 +54,35 @@ test "100,000 groups are compared in short, whether some or all of them are smal
   change = rates.compare_short(before, after, size)
   expect change.other is some(other) and change.groups.size + other.groups.size == 100_000
   expect change.within.add(change.mix) == change.difference
+}
+
+type Operation = add | sub | mul | div
+
+fn Operation.apply(self, a: Fraction, b: Fraction) -> Fraction? {
+  match self {
+    :add => a.add(b)
+    :sub => a.sub(b)
+    :mul => a.mul(b)
+    :div => a.div(b)
+  }
+}
+
+// Multiplies 2^doublings random fractions, each of which has terms of up to 60 bits.
+fn random_product(edit rng: random.Rng, doublings: Size) -> Fraction {
+  if doublings > 0 {
+    return random_product(edit rng, doublings - 1).mul(random_product(edit rng, doublings - 1))
+  }
+
+  Fraction.of(1 + rng.below(1 << 60), 1 + rng.below(1 << 60)) else panic("the denominator isn't 0")
+}
+
+test "arithmetic on a long fraction and a short one is quick, in either order" {
+  (operation, is_long_first) = (each(Operation.all), each(true, false))
+  var rng = random.new(1)
+  long = random_product(edit rng, 11)
+  for _ in 0..1000 {
+    short = random_product(edit rng, rng.below(3))
+    answer = if is_long_first { operation.apply(long, short) } else { operation.apply(short, long) }
+    expect answer is some(exact) and exact.denominator.magnitude.bit_length() > 50_000
+  }
 }
