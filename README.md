@@ -277,3 +277,12 @@ groups used under 200 MB.
 | 100,000 | 1,000 | 0.5 s | 1.3 s | 1.0 s | 1.3 s | 1.3 s |
 | 100,000 | 1,000,000 | 6 s | 9 s | 7 s | 11 s | 5 s |
 | 1,000,000 | 1,000 | 5 s | 16 s | 16 s | 18 s | 14 s |
+
+### Working with the rows
+A row's parts are short fractions, and a total such as `within` is a long one. `add`, `sub`, `mul`
+and `div` take time in proportion to the longer fraction, so long as the other is short. With 20,000
+groups and denominators of up to 100,000, adding up the rows' withins one by one took about 1 s, and
+so did dividing each by the whole `within`.
+
+Arithmetic or `compare` on two long fractions is much slower, and each of those shares is long. So
+add up or rank the rows by their own parts, and divide last.

@@ -60,6 +60,66 @@ pub proof fn quotients_are_coprime(a: Int, b: Int, divisor: Int, a_part: Int, b_
   coprime_if_they_make_one(magnitude(a_part), magnitude(b_part), x, y)
 }
 
+// Take a / (b * common) and c / (d * common) in lowest terms, where b and d have no common factor.
+// Then the numerator of their sum has no factor of b or of d.
+pub proof fn sum_is_coprime(a: Int, b: Int, c: Int, d: Int, common: Int) {
+  require are_coprime(a, b * common), are_coprime(c, d * common), are_coprime(b, d)
+  claim are_coprime(b * d, a * d + c * b)
+
+  coprime_either_way(b, d)
+  coprime_to_sum(a, b, c, d, common)
+  coprime_to_sum(c, d, a, b, common)
+  coprime_to_product(a * d + c * b, b, d)
+  coprime_either_way(a * d + c * b, b * d)
+}
+
+proof fn coprime_to_sum(a: Int, b: Int, c: Int, d: Int, common: Int) {
+  require are_coprime(a, b * common), are_coprime(b, d)
+  claim are_coprime(a * d + c * b, b)
+
+  factor_is_coprime(a, b, common)
+  coprime_to_product(b, a, d)
+  (x, y) = making_one(b, a * d)
+  coprime_if_they_make_one(a * d + c * b, b, y, x - y * c)
+}
+
+// Take (a * g) / (d * h) and (c * h) / (b * g) in lowest terms, where g and h are all that cancels
+// between them. Then their product (a * c) / (b * d) is in lowest terms.
+pub proof fn product_is_coprime(a: Int, b: Int, g: Int, c: Int, d: Int, h: Int) {
+  require are_coprime(a * g, d * h), are_coprime(c * h, b * g), are_coprime(a, b), are_coprime(c, d)
+  claim are_coprime(a * c, b * d)
+
+  factor_is_coprime(a * g, d, h)
+  factor_is_coprime(d, a, g)
+  coprime_to_product(a, b, d)
+  factor_is_coprime(c * h, b, g)
+  factor_is_coprime(b, c, h)
+  coprime_to_product(c, b, d)
+  coprime_either_way(a, b * d)
+  coprime_either_way(c, b * d)
+  coprime_to_product(b * d, a, c)
+  coprime_either_way(b * d, a * c)
+}
+
+pub proof fn coprime_either_way(a: Int, b: Int) { claim are_coprime(a, b) == are_coprime(b, a) }
+
+pub proof fn coprime_to_product(n: Int, a: Int, b: Int) {
+  require are_coprime(n, a), are_coprime(n, b)
+  claim are_coprime(n, a * b)
+
+  (x, y) = making_one(n, a)
+  (z, w) = making_one(n, b)
+  coprime_if_they_make_one(n, a * b, x + y * a * z, y * w)
+}
+
+pub proof fn factor_is_coprime(n: Int, a: Int, b: Int) {
+  require are_coprime(n, a * b)
+  claim are_coprime(a, n)
+
+  (x, y) = making_one(n, a * b)
+  coprime_if_they_make_one(a, n, y * b, x)
+}
+
 // If a/b and c/d are equal, and both are in lowest terms, they're written the same.
 pub proof fn lowest_terms_are_unique(a: Int, b: Int, c: Int, d: Int) {
   require b > 0, d > 0, are_coprime(a, b), are_coprime(c, d), a * d == c * b
@@ -80,11 +140,24 @@ proof fn lowest_terms_are_least(a: Int, b: Int, c: Int, d: Int) {
 }
 
 proof fn coprime_if_they_make_one(a: Int, b: Int, x: Int, y: Int) {
-  require a >= 0, b >= 0, x * a + y * b == 1
-  claim gcd(a, b) == 1
+  require x * a + y * b == 1
+  claim are_coprime(a, b)
 
-  (a_part, b_part) = quotients(a, b)
-  factor_is_no_larger(gcd(a, b), x * a_part + y * b_part, 1)
+  (a_part, b_part) = quotients(magnitude(a), magnitude(b))
+  factor_is_no_larger(
+    gcd(magnitude(a), magnitude(b)),
+    (if a < 0 { -x } else { x }) * a_part + (if b < 0 { -y } else { y }) * b_part,
+    1,
+  )
+}
+
+// How many of each of two coprime numbers add up to 1.
+spec fn making_one(a: Int, b: Int) -> (Int, Int) {
+  require are_coprime(a, b)
+  claim result.0 * a + result.1 * b == 1
+
+  (x, y) = bezout(magnitude(a), magnitude(b))
+  (if a < 0 { -x } else { x }, if b < 0 { -y } else { y })
 }
 
 // What's left of each number when it's divided by the gcd, which shows that the gcd does divide.

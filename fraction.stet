@@ -50,26 +50,37 @@ pub fn ratio(numerator: Integer, denominator: Integer) -> Fraction {
     (result.top() > 0) == (numerator.value() > 0) and (result.top() < 0) == (numerator.value() < 0)
   }
 
-  // The divisor has the denominator's sign, which leaves the denominator positive.
-  common = numerator.magnitude.gcd(denominator.magnitude)
-  divisor = Integer.from_sign_and_magnitude(denominator.negative, common)
-  proof if big_gcd_is_right() {
-    divisors.gcd_divides(numerator.value(), denominator.value(), divisor.value())
-  }
+  Factored { first, second, .. } = take factored(numerator, denominator)
+  Fraction { numerator: first, denominator: second }
+}
 
-  top = exact_quotient(numerator, divisor)
-  bottom = exact_quotient(denominator, divisor)
+// Two numbers, written as first * common and second * common.
+data Factored { first: Integer, second: Integer, common: Integer }
+
+// Takes out the greatest common divisor. That gets b's sign, which leaves `second` positive.
+fn factored(a: Integer, b: Integer) -> Factored {
+  require not b.is_zero()
+  claim if big_gcd_is_right() { wrong_gcd never called }
+  claim a.value() == result.first.value() * result.common.value()
+  claim b.value() == result.second.value() * result.common.value() and result.second.value() > 0
+  claim if big_gcd_is_right() { are_coprime(result.first.value(), result.second.value()) }
+
+  common = Integer.from_sign_and_magnitude(b.negative, a.magnitude.gcd(b.magnitude))
+  if common.to_int() == 1 { return Factored { first: copy a, second: copy b, common } }
+  proof if big_gcd_is_right() { divisors.gcd_divides(a.value(), b.value(), common.value()) }
+
+  (first, second) = (exact_quotient(a, common), exact_quotient(b, common))
   proof if big_gcd_is_right() {
     divisors.quotients_are_coprime(
-      numerator.value(),
-      denominator.value(),
-      divisor.value(),
-      top.value(),
-      bottom.value(),
+      a.value(),
+      b.value(),
+      common.value(),
+      first.value(),
+      second.value(),
     )
   }
 
-  Fraction { numerator: top, denominator: bottom }
+  Factored { first, second, common }
 }
 
 // big's gcd is only tested, so the proofs here rest on this check that it does divide.
@@ -89,16 +100,46 @@ fn exact_quotient(dividend: Integer, divisor: Integer) -> Integer {
 
 fn wrong_gcd() -> never { panic("big's gcd gave a number that isn't a common divisor") }
 
-// The claims about panics allow that one, since only `ratio` leads to it, and only if big's gcd is
-// wrong. A `proved require` could say so too, but then every importer would have to prove it.
-claim never uses wrong_gcd except [ratio]
+// The claims about panics allow that one, since only `factored` leads to it, and only if big's gcd
+// is wrong. A `proved require` could say so too, but then every importer would have to prove it.
+claim never uses wrong_gcd except [factored]
+
+// A gcd is only quick if one of its two numbers is short. So arithmetic cancels what it can before
+// it multiplies, as in Knuth's section 4.5.1, and a long fraction and a short one never need the
+// gcd of two long numbers. That takes two gcds, so if the product of the denominators fits in a
+// word, it's quicker to reduce the answer once at the end.
+fn product_is_short(a: Integer, b: Integer) -> Bool {
+  a.magnitude.bit_length() <= 64 - b.magnitude.bit_length()
+}
 
 pub fn Fraction.add(self, other: Fraction) -> Fraction {
   claim never panics except [wrong_gcd, "deep recursion"]
   claim result.is_sum_of(self, other)
 
-  numerator = @numerator.mul(other.denominator).add(other.numerator.mul(@denominator))
-  ratio(numerator, @denominator.mul(other.denominator))
+  if product_is_short(@denominator, other.denominator) {
+    numerator = @numerator.mul(other.denominator).add(other.numerator.mul(@denominator))
+    return ratio(numerator, @denominator.mul(other.denominator))
+  }
+
+  // The sum is top / (first * second * common), and only `common` can share a factor with top.
+  Factored { first, second, common } = take factored(@denominator, other.denominator)
+  top = @numerator.mul(second).add(other.numerator.mul(first))
+  left = factored(top, common)
+  proof if big_gcd_is_right() {
+    divisors.sum_is_coprime(@top(), first.value(), other.top(), second.value(), common.value())
+    divisors.factor_is_coprime(
+      first.value() * second.value(),
+      left.first.value(),
+      left.common.value(),
+    )
+    divisors.coprime_to_product(
+      left.first.value(),
+      first.value() * second.value(),
+      left.second.value(),
+    )
+  }
+
+  Fraction { numerator: take left.first, denominator: first.mul(second).mul(left.second) }
 }
 
 // Adds up any number of fractions. A total's denominator grows with each new term, so this adds by
@@ -138,7 +179,7 @@ pub fn Fraction.mul(self, other: Fraction) -> Fraction {
   claim result.is_ratio(@top() * other.top(), @bottom() * other.bottom())
   claim if @top() == 0 or other.top() == 0 { result.top() == 0 }
 
-  ratio(@numerator.mul(other.numerator), @denominator.mul(other.denominator))
+  @times(other.numerator, other.denominator)
 }
 
 // Returns the quotient, or none if the divisor is 0.
@@ -150,7 +191,34 @@ pub fn Fraction.div(self, divisor: Fraction) -> Fraction? {
   }
 
   if divisor.numerator.is_zero() { return none }
-  ratio(@numerator.mul(divisor.denominator), @denominator.mul(divisor.numerator))
+  proof divisors.coprime_either_way(divisor.top(), divisor.bottom())
+  @times(divisor.denominator, divisor.numerator)
+}
+
+// Multiplies by top / bottom, which have no common factor, though bottom may be negative.
+fn Fraction.times(self, top: Integer, bottom: Integer) -> Fraction {
+  require not bottom.is_zero()
+  proved require if big_gcd_is_right() { are_coprime(top.value(), bottom.value()) }
+  claim result.is_ratio(@top() * top.value(), @bottom() * bottom.value())
+
+  if product_is_short(@denominator, bottom) {
+    return ratio(@numerator.mul(top), @denominator.mul(bottom))
+  }
+
+  // Each numerator can only share a factor with the other's denominator.
+  (x, y) = (factored(@numerator, bottom), factored(top, @denominator))
+  proof if big_gcd_is_right() {
+    divisors.product_is_coprime(
+      x.first.value(),
+      x.second.value(),
+      x.common.value(),
+      y.first.value(),
+      y.second.value(),
+      y.common.value(),
+    )
+  }
+
+  Fraction { numerator: x.first.mul(y.first), denominator: x.second.mul(y.second) }
 }
 
 pub fn Fraction.neg(self) -> Fraction {
