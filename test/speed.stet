@@ -47,4 +47,51 @@ fn work_with_rows() {
   check("the products' signs", signs == change.groups.map(row => row.within.sign()))
 }
 
-fn main() { work_with_rows() }
+fn take_away(edit running: Rate<Int>, subgroup: Rate<Int>) { running = running.minus(subgroup) }
+
+fn cancel_orders() {
+  var running = Rate<Int>.of(List.filled_by(100_000, g => (g, g % 7, 10 + g % 97)))
+  check("the total", "{running.total}" == "299995 out of 5799685")
+
+  others = timed("leaving out each group", () => {
+    running.groups.map((_, counts) => {
+      rest = running.total.minus(counts) else panic("a group is part of the total")
+      (rest, rest.value())
+    })
+  })
+
+  check("all but group 96", "{others[96].0}" == "299990 out of 5799579")
+  check("the rate without group 96", others[96].1 == running.without(96).value())
+
+  timed("canceling orders", () => {
+    for g in 0..100_000 { take_away(edit running, Rate<Int>.of([(g, 0, 1)])) }
+  })
+
+  check("the orders that are left", "{running.total}" == "299995 out of 5699685")
+}
+
+fn orders_in(hour: Int) -> Rate<Int> {
+  Rate<Int>.of(List.filled_by(200, at => {
+    order = 200 * hour + at
+    (order * 7919 % 100_000, order % 2, 1)
+  }))
+}
+
+fn move_a_window() {
+  var window = Rate<Int>.new()
+  timed("moving a window", () => {
+    for hour in 0..8760 {
+      window.add_all(orders_in(hour))
+      if hour >= 720 { take_away(edit window, orders_in(hour - 720)) }
+    }
+  })
+
+  check("the last 30 days", "{window.total}" == "72000 out of 144000")
+  check("the window's groups", window.groups.size == 100_000)
+}
+
+fn main() {
+  work_with_rows()
+  move_a_window()
+  cancel_orders()
+}
