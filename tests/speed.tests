@@ -86,3 +86,41 @@ test "arithmetic on a long fraction and a short one is quick, in either order" {
     expect answer is some(exact) and exact.denominator.magnitude.bit_length() > 50_000
   }
 }
+
+fn take_away(edit running: Rate<Int>, subgroup: Rate<Int>) { running = running.minus(subgroup) }
+
+type Step = add | pool | refused_pool | take_away | refused_take_away
+
+test "each change to a running total takes time by its own size, even if it's refused" {
+  var rng = random.new(1)
+  var running = Rate<Int>.of(List.filled_by(100_000, group => (group, 1000, 1000)))
+  var net = 0
+  for _ in 0..20_000 {
+    (one, other) = (rng.below(100_000), rng.below(100_000))
+    batch = Rate<Int>.of([(one, 1, 1), (other, 0, 1)])
+    match Step.all[rng.below(Step.all.size)] {
+      :add => {
+        running.add(one, 1, 2)
+        net += 1
+      }
+      :pool => {
+        running.add_all(batch)
+        net += 1
+      }
+      :take_away => {
+        take_away(edit running, batch)
+        net -= 1
+      }
+      :refused_pool =>
+        expect running.add_all(Rate<Int>.of([(one, 0, Int.max_value())])) fails :too_large
+      :refused_take_away => {
+        too_many = batch.plus(Rate<Int>.of([(-1, 0, 1)]))
+        expect take_away(edit running, too_many) fails rates.NotASubgroup { group: -1 }
+        expect running.minus(too_many) fails rates.NotASubgroup { group: -1 }
+      }
+    }
+  }
+
+  expect running.total
+    == rates.Counts { numerator: 100_000_000 + net, denominator: 100_000_000 + 2 * net }
+}
