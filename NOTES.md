@@ -7,14 +7,16 @@ None.
 1. Pooling gives me exactly the sum of my counts, in whatever order I pool them. So does merging
    groups into coarser ones.
 2. Zero out of zero stays undefined. It's never passed off as 0%.
-3. Taking a subgroup away removes exactly its counts, and never leaves a count below zero.
+3. However I take a subgroup away, exactly its counts go, and no count goes below zero. If it's
+   refused, nothing changes.
 4. A reweighted rate depends on my groups' rates and on the standard, and not on my groups' sizes.
    It only leaves a group out if I ask it to.
 5. The two parts of a difference add up exactly to the whole. Each of my groups is listed once, with
    its own counts unless it's in an other row, and the groups' parts add up to those two.
 6. A change of mix alone is never reported as a change within groups, nor the other way around.
 7. I'm told whenever every group moves one way and the total moves the other, and only then.
-8. Two fractions are `==` just when they're the same number.
+8. Arithmetic on fractions is exact and in lowest terms, so two are `==` just when they're the same
+   number.
 9. No counts crash my program. A call that refuses them gives me a true reason.
 10. A breakdown's three parts add up exactly to the difference, and so do its causes. Groups add up
     to their section, and sections to the totals. However I choose sections, within is the plain
@@ -28,7 +30,8 @@ None.
 ## Other rules
 - A numerator may exceed its denominator, also after a subgroup is taken away: 9 out of 10, less 0
   out of 8, is 9 out of 2. Like 0 out of 0, 3 out of 0 has no value.
-- "Reduced by a subgroup" means subtracting its counts, group by group.
+- "Reduced by a subgroup" means subtracting its counts, group by group. A refusal names the
+  subgroup's first group that has too much.
 - Reweighting June to May's sizes is refused if May had no orders in one of June's groups, even if
   it had returns there. To leave the group out, use `without` or give it a size of 0.
 - A difference is split in Kitagawa's way, and a group that appears or vanishes belongs to the mix.
@@ -38,7 +41,8 @@ None.
   it, though all the others appear or vanish.
 - `big`'s greatest common divisor is trusted, with a check at run time and a warning in README.md.
 - A group that's 0 out of 0 is the same as one that was never counted, and isn't listed.
-- Groups are listed in the order that they were first counted. `==` ignores that order.
+- Groups are listed in the order that they were first counted. `==` ignores that order. A group that's
+  emptied and then counted again goes to the end.
 - An `add` or an `add_all` that fails changes nothing.
 - Decimal text rounds halves away from zero unless the caller chooses another rounding, and what
   rounds to zero has no minus sign. Each number is rounded by itself, so printed parts can miss the

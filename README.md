@@ -40,6 +40,7 @@ A group can be a Text, a number, your own variant, a tuple or any other key of a
 | `a.plus(b)`, `rates.pool(list)` | Pool counts, group by group | a total outgrows an Int |
 | `running.add_all(batch)` | Pools a rate into a running total, in place | a total outgrows an Int |
 | `rate.minus(subgroup)` | Takes a subgroup's counts away | a count would go below 0 |
+| `running.take_away(subgroup)` | Takes them out of a running total, in place | `minus` would, and for the same reason |
 | `rate.without(group)`, `rate.filter(keep)` | Leave whole groups out | |
 | `rate.regroup(coarser)` | Merges groups, such as (region, product) into region | |
 | `rate.sizes()` | Gives a Map of the denominators that aren't 0, to use as a standard | |
@@ -50,6 +51,33 @@ A group can be a Text, a number, your own variant, a tuple or any other key of a
 
 A `Fraction` has `to_percent(places)`, `to_fixed(places)` and `to_float()`, which are the only calls
 that round. It also has `add`, `sub`, `mul`, `div`, `neg`, `sign`, `compare` and `==`.
+
+## Keeping a running total
+`add_all` and `take_away` change a rate in place, in a time that goes by the batch's size. A call
+that's refused changes nothing.
+
+```stet
+import stats/rates { Rate }
+
+fn main() {
+  var running = Rate<Text>.of([("books", 40, 800), ("shoes", 60, 200)])
+  running.add_all(Rate<Text>.of([("hats", 1, 20)]))
+  running.take_away(Rate<Text>.of([("shoes", 0, 1)]))  // An order was canceled.
+  Console.print("{running.total}")                     // 101 out of 1019
+
+  // The overall rate without each group in turn: books 27.9%, shoes 5.0%, hats 10.0%
+  for group, counts in running.groups {
+    rest = running.total.minus(counts)?.value()
+    Console.print("{group} {rest?.to_percent(1) else "undefined"}")
+  }
+}
+```
+
+If `take_away` leaves some group at 0 out of 0, it makes one pass over all the groups to drop it.
+
+`minus`, `without`, `filter`, `regroup` and `sizes` always go through the whole rate, as reweighting
+and comparing do, and `plus` may copy it. So keep them out of a loop over a large rate's batches or
+groups. `total`, `counts`, `value`, `add` and the `minus` of two `Counts` take constant time.
 
 ## Reading a comparison
 `difference` is exactly `within + mix`, and `groups` has each group's own two parts. The split is
@@ -164,8 +192,10 @@ which is only tested. [Where the proofs stop](#where-the-proofs-stop) has that a
   undefined exactly when its denominator is 0.
 - Pooling adds the counts exactly, and the results of pooling in any two orders are `==`.
 - `regroup` keeps the total, and gives each coarser group the sum of its groups' counts.
-- `minus` takes exactly the subgroup's counts away. `filter` and `without` drop just the groups that
-  you ask them to, and leave the others' counts as they were.
+- `minus` and `take_away` take exactly the subgroup's counts away, and leave no count below 0. A
+  `take_away` that's refused changes nothing.
+- `filter` and `without` drop just the groups that you ask them to, and leave the others' counts as
+  they were.
 
 **Reweighting**
 - A reweighted rate is exactly the mean of the groups' rates, weighted by the standard. It lies
@@ -248,15 +278,18 @@ These are only tested, by examples or against a plain model:
 - the order of a rate's groups, of the plain comparison's rows, of sections and of causes
 - that swapping the sides of a whole comparison or breakdown only changes the signs of its parts
 - `to_float`, and that decimal text has no extra zeros in front
-- that pooling takes linear time
+- which group a refusal names, if several are at fault
+- that `total.minus(counts)` is the total that `without` gives
+- how long each call takes
 - the wording of errors
 
 [tests/model.tests](tests/model.tests) also checks the answers independently of the claims, with up
 to 40 groups and with counts up to the largest Int.
 
 ## Speed
-Counting and pooling take constant time for each group. Keep a running total with `add_all`, since
-`total = total.plus(batch)` may copy the whole total for each batch.
+Counting and pooling take constant time for each group. On a [running total](#keeping-a-running-total)
+of 100,000 groups, taking away 100,000 single orders took 10 ms, and leaving out each group in turn
+took 20 ms. Moving a 30-day window through a year, with 200 orders an hour, took 0.3 s.
 
 Exact sums get longer with each group, so comparing and reweighting take more than linear time. In
 [bench/main.stet](bench/main.stet), with denominators of up to a million, comparing took 8 ms for

@@ -178,7 +178,7 @@ pub fn pool<Group: Key + Copy + Owned>(rates: [Rate<Group>]) -> Rate<Group> fail
 }
 
 // Takes a subgroup's counts away, group by group, as in "all customers but the members". This
-// undoes `plus`.
+// undoes `plus`. It goes through every group, so use `take_away` for a running total.
 pub fn Rate.minus(self, subgroup: Rate<Group>) -> Rate<Group> fails NotASubgroup<Group> {
   claim never panics
   claim succeeds == every group, counts in subgroup.groups { @counts(group).covers(counts) }
@@ -189,10 +189,7 @@ pub fn Rate.minus(self, subgroup: Rate<Group>) -> Rate<Group> fails NotASubgroup
     }
   }
 
-  for group, counts in subgroup.groups {
-    if @counts(group).minus(counts) is none { fail NotASubgroup { group } }
-  }
-
+  @check_covers(subgroup)
   var rest = Rate<Group>.new()
   for group, counts in @groups {
     spec done = @groups.values()[..@groups.size - _rest.size()]
@@ -212,6 +209,57 @@ pub fn Rate.minus(self, subgroup: Rate<Group>) -> Rate<Group> fails NotASubgroup
   }
 
   rest
+}
+
+// Takes a subgroup's counts out of this rate, as `minus` does. If that fails, this one is
+// unchanged. The time goes by the subgroup's size, unless a group is left at 0 out of 0. Dropping
+// those while keeping the order takes one pass over all the groups.
+pub fn Rate.take_away(edit self, subgroup: Rate<Group>) fails NotASubgroup<Group> {
+  claim never panics
+  claim succeeds
+    == every group, counts in subgroup.groups { (old self).counts(group).covers(counts) }
+  claim if fails NotASubgroup { group } { not @counts(group).covers(subgroup.counts(group)) }
+  claim if fails { identical(self, old self) }
+  claim if succeeds {
+    every group: Group {
+      (old self).counts(group).is_sum_of(@counts(group), subgroup.counts(group))
+    }
+  }
+
+  @check_covers(subgroup)
+  var is_any_emptied = false
+  for group, taken in subgroup.groups {
+    invariant @total.numerator == @groups.values().sum(counts => counts.numerator)
+    invariant @total.denominator == @groups.values().sum(counts => counts.denominator)
+    invariant is_any_emptied or every _, counts in @groups { not counts.is_zero() }
+    invariant every key: Group {
+      (old self).counts(key).is_sum_of(
+        @groups.get(key) else counting.zero,
+        if _rest.has(key) { counting.zero } else { subgroup.counts(key) },
+      )
+    }
+
+    left = less(@groups.get(group) else counting.zero, taken, group)
+    @total = less(@total, taken, group)
+    @groups.set(group, left)
+    if left.is_zero() { is_any_emptied = true }
+  }
+
+  if is_any_emptied { @groups.retain((_, counts) => not counts.is_zero()) }
+}
+
+// Fails at the subgroup's first group that has more than this rate does.
+fn Rate.check_covers(self, subgroup: Rate<Group>) fails NotASubgroup<Group> {
+  claim succeeds == every group, counts in subgroup.groups { @counts(group).covers(counts) }
+  claim if fails NotASubgroup { group } { not @counts(group).covers(subgroup.counts(group)) }
+
+  for group, taken in subgroup.groups { _ = less(@counts(group), taken, group) }
+}
+
+// Subtracts what a subgroup has in one group.
+fn less<Group: Copy + Owned>(counts: Counts, taken: Counts, group: Group) -> Counts
+    fails NotASubgroup<Group> {
+  counts.minus(taken) else fail NotASubgroup { group }
 }
 
 // Keeps only the groups that pass a test.

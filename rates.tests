@@ -101,6 +101,29 @@ test "a subgroup has to fit in each group, and not just in the total" {
   expect everyone.minus(Returns.of([("hats", 0, 1)])) fails NotASubgroup { group: "hats" }
 }
 
+test "a group that's emptied leaves a running total, and comes back at the end" {
+  var running = Returns.of([("a", 1, 10), ("b", 2, 20), ("c", 3, 30)])
+  earlier = copy running
+  running.take_away(Returns.of([("a", 1, 10), ("c", 1, 5)]))
+  expect running == Returns.of([("b", 2, 20), ("c", 2, 25)])
+  expect running.groups.keys() == ["b", "c"] and "{running.total}" == "4 out of 45"
+  expect earlier == Returns.of([("a", 1, 10), ("b", 2, 20), ("c", 3, 30)])
+
+  running.add_all(Returns.of([("a", 1, 10)]))
+  expect running.groups.keys() == ["b", "c", "a"]
+  running.take_away(running)
+  expect running == Returns.new()
+}
+
+test "a refusal names the subgroup's first group at fault, and leaves a running total as it was" {
+  start = Returns.of([("a", 1, 10), ("b", 2, 20), ("c", 3, 30)])
+  subgroup = Returns.of([("a", 1, 5), ("c", 4, 5), ("b", 0, 21)])
+  var running = copy start
+  expect start.minus(subgroup) fails NotASubgroup { group: "c" }
+  expect running.take_away(subgroup) fails NotASubgroup { group: "c" }
+  expect running == start and running.groups.keys() == ["a", "b", "c"]
+}
+
 test "whole groups can be left out" {
   rate = Returns.of([("shoes", 9, 40), ("hats", 1, 5), ("books", 3, 55)])
   expect rate.without("shoes").value() == over(4, 60)
@@ -126,6 +149,10 @@ test "a rate that's as large as can be is still regrouped, filtered and reduced"
   expect full.filter(_ => true) == full
   expect full.minus(Returns.new()) == full
   expect full.minus(full) == Returns.new()
+
+  var running = copy full
+  running.take_away(full.without("hats"))
+  expect running == Returns.of([("hats", 3, 0)])
 }
 
 test "pooling, regrouping and filtering list groups in the order they were first counted" {

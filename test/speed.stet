@@ -47,8 +47,6 @@ fn work_with_rows() {
   check("the products' signs", signs == change.groups.map(row => row.within.sign()))
 }
 
-fn take_away(edit running: Rate<Int>, subgroup: Rate<Int>) { running = running.minus(subgroup) }
-
 fn cancel_orders() {
   var running = Rate<Int>.of(List.filled_by(100_000, g => (g, g % 7, 10 + g % 97)))
   check("the total", "{running.total}" == "299995 out of 5799685")
@@ -64,7 +62,7 @@ fn cancel_orders() {
   check("the rate without group 96", others[96].1 == running.without(96).value())
 
   timed("canceling orders", () => {
-    for g in 0..100_000 { take_away(edit running, Rate<Int>.of([(g, 0, 1)])) }
+    for g in 0..100_000 { running.take_away(Rate<Int>.of([(g, 0, 1)])) }
   })
 
   check("the orders that are left", "{running.total}" == "299995 out of 5699685")
@@ -82,7 +80,7 @@ fn move_a_window() {
   timed("moving a window", () => {
     for hour in 0..8760 {
       window.add_all(orders_in(hour))
-      if hour >= 720 { take_away(edit window, orders_in(hour - 720)) }
+      if hour >= 720 { window.take_away(orders_in(hour - 720)) }
     }
   })
 

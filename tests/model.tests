@@ -296,6 +296,50 @@ test "taking a subgroup away undoes pooling it" (kept: List<SmallRow>, taken: Li
   expect rate_of(rest + subgroup).minus(rate_of(subgroup)) == rate_of(rest)
 }
 
+// One row for each group that has any counts, in the order that they were first counted.
+fn merged(rows: [Row]) -> List<Row> {
+  counted_groups(rows).map(group => (group, events(only(rows, group)), size(only(rows, group))))
+}
+
+fn has_rows(rate: Rate<Int>, rows: [Row]) -> Bool {
+  rate.groups.map((group, counts) => (group, Int(counts.numerator), Int(counts.denominator)))
+      == rows
+    and rate.total == rates.Counts { numerator: events(rows), denominator: size(rows) }
+}
+
+// With counts this small, a group is often emptied.
+type Tiny = Int where 0 <= it <= 2
+
+test "a running total agrees with the model, as batches are pooled, taken away or refused" (
+  steps: List<(Bool, List<(Member, Tiny, Tiny)>)>,
+) {
+  var running = Rate<Int>.new(), model = List<Row>()
+  for (is_pooled, drawn) in steps {
+    batch = drawn.map(row => (Int(row.0), Int(row.1), Int(row.2)))
+    rest = model + batch.map(row => (row.0, -row.1, -row.2))
+    overdrawn = counted_groups(batch)
+      .filter(group => min(events(only(rest, group)), size(only(rest, group))) < 0)
+    if is_pooled {
+      running.add_all(rate_of(batch))
+      model = merged(model + batch)
+    } else if overdrawn is [first, ..] {
+      expect running.minus(rate_of(batch)) fails rates.NotASubgroup { group } and group == first
+      expect running.take_away(rate_of(batch)) fails rates.NotASubgroup { group } and group == first
+    } else {
+      model = merged(rest).filter(row => row.1 > 0 or row.2 > 0)
+      expect has_rows(running.minus(rate_of(batch)), model)
+      running.take_away(rate_of(batch))
+    }
+
+    expect has_rows(running, model)
+  }
+}
+
+test "the total less one group's counts is the total without that group" (rows: List<SmallRow>) {
+  (rate, group) = (rate_of(widened(rows)), each(0..=3))
+  expect rate.total.minus(rate.counts(group)) == rate.without(group).total
+}
+
 test "regrouping is the same as relabeling the rows" (rows: List<SmallRow>, labels: [Group; 3]) {
   relabeled = widened(rows.map(row => (labels[Int(row.0)], row.1, row.2)))
   expect rate_of(widened(rows)).regroup(group => Int(labels[group])) == rate_of(relabeled)

@@ -87,8 +87,6 @@ test "arithmetic on a long fraction and a short one is quick, in either order" {
   }
 }
 
-fn take_away(edit running: Rate<Int>, subgroup: Rate<Int>) { running = running.minus(subgroup) }
-
 type Step = add | pool | refused_pool | take_away | refused_take_away
 
 test "each change to a running total takes time by its own size, even if it's refused" {
@@ -108,14 +106,14 @@ test "each change to a running total takes time by its own size, even if it's re
         net += 1
       }
       :take_away => {
-        take_away(edit running, batch)
+        running.take_away(batch)
         net -= 1
       }
       :refused_pool =>
         expect running.add_all(Rate<Int>.of([(one, 0, Int.max_value())])) fails :too_large
       :refused_take_away => {
         too_many = batch.plus(Rate<Int>.of([(-1, 0, 1)]))
-        expect take_away(edit running, too_many) fails rates.NotASubgroup { group: -1 }
+        expect running.take_away(too_many) fails rates.NotASubgroup { group: -1 }
         expect running.minus(too_many) fails rates.NotASubgroup { group: -1 }
       }
     }
