@@ -17,7 +17,8 @@ None.
 7. I'm told whenever every group moves one way and the total moves the other, and only then.
 8. Arithmetic on fractions is exact and in lowest terms, so two are `==` just when they're the same
    number.
-9. No counts crash my program. A call that refuses them gives me a true reason.
+9. No counts crash my program, through any call that I can import. A call that refuses them gives me
+   a true reason.
 10. A breakdown's three parts add up exactly to the difference, and so do its causes. Groups add up
     to their section, and sections to the totals. However I choose sections, within is the plain
     comparison's, and inside plus between is its mix.

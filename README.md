@@ -50,7 +50,9 @@ A group can be a Text, a number, your own variant, a tuple or any other key of a
 | `rates.break_down(before, after, section_of)` | Splits it further, by section | `compare` would, and for the same reason |
 
 A `Fraction` has `to_percent(places)`, `to_fixed(places)` and `to_float()`, which are the only calls
-that round. It also has `add`, `sub`, `mul`, `div`, `neg`, `sign`, `compare` and `==`.
+that round. It also has `add`, `sub`, `mul`, `div`, `neg`, `sign`, `compare` and `==`. To make one, call
+`Fraction.of(n, d)`, or for big Integers, `ratio(n, d)` from `stats/rates/fraction`. Both give none if
+d is 0, as `div` does.
 
 ## Keeping a running total
 `add_all` and `take_away` change a rate in place, in a time that goes by the batch's size. A call
@@ -254,7 +256,7 @@ which is only tested. [Where the proofs stop](#where-the-proofs-stop) has that a
 **Failures**
 - Each call fails in just the cases that the table in [Using it](#using-it) gives. Its reason is true,
   and a group that it names is at fault.
-- No counts or standard can cause a panic in those calls, or in the methods of `Fraction` that are
+- No counts or standard can cause a panic in those calls, or in the calls on fractions that are
   listed below that table. †
 
 ### Where the proofs stop

@@ -3,7 +3,7 @@ import ./helpers { over }
 // A between is as long as all of its section's groups together. This would run out of time if each
 // comparison with one multiplied by it.
 test "a long amount is ranked among many short ones" {
-  tiny = fraction.ratio(Integer.from_int(1), Integer.from_int(1).shl(40_000_000))
+  tiny = fraction.reduced(Integer.from_int(1), Integer.from_int(1).shl(40_000_000))
   (before, after, zero) = (counting.zero, counting.zero, over(0, 1))
   groups = List.filled_by(100_000, group => {
     LocalChange { group, before, after, within: over(1, 2), inside: zero }

@@ -31,7 +31,6 @@ pub fn Fraction.of(numerator: Int, denominator: Int) -> Fraction? {
   claim (result is none) == (denominator == 0)
   claim if result is some(fraction) { fraction.is_ratio(numerator, denominator) }
 
-  if denominator == 0 { return none }
   ratio(Integer.from_int(numerator), Integer.from_int(denominator))
 }
 
@@ -41,8 +40,18 @@ pub fn Fraction.from_int(whole: Int) -> Fraction {
   Fraction { numerator: Integer.from_int(whole), denominator: Integer.from_int(1) }
 }
 
-// Returns numerator / denominator, for numbers of any size.
-pub fn ratio(numerator: Integer, denominator: Integer) -> Fraction {
+// Returns numerator / denominator for numbers of any size, or none if the denominator is 0.
+pub fn ratio(numerator: Integer, denominator: Integer) -> Fraction? {
+  claim never panics except [wrong_gcd, "deep recursion"]
+  claim (result is none) == (denominator.value() == 0)
+  claim if result is some(fraction) { fraction.is_ratio(numerator.value(), denominator.value()) }
+
+  if denominator.is_zero() { return none }
+  reduced(numerator, denominator)
+}
+
+// Does the same for a denominator that's known not to be 0.
+internal fn reduced(numerator: Integer, denominator: Integer) -> Fraction {
   require not denominator.is_zero()
   claim if big_gcd_is_right() { wrong_gcd never called }
   claim result.is_ratio(numerator.value(), denominator.value())
@@ -118,7 +127,7 @@ pub fn Fraction.add(self, other: Fraction) -> Fraction {
 
   if product_is_short(@denominator, other.denominator) {
     numerator = @numerator.mul(other.denominator).add(other.numerator.mul(@denominator))
-    return ratio(numerator, @denominator.mul(other.denominator))
+    return reduced(numerator, @denominator.mul(other.denominator))
   }
 
   // The sum is top / (first * second * common), and only `common` can share a factor with top.
@@ -202,7 +211,7 @@ fn Fraction.times(self, top: Integer, bottom: Integer) -> Fraction {
   claim result.is_ratio(@top() * top.value(), @bottom() * bottom.value())
 
   if product_is_short(@denominator, bottom) {
-    return ratio(@numerator.mul(top), @denominator.mul(bottom))
+    return reduced(@numerator.mul(top), @denominator.mul(bottom))
   }
 
   // Each numerator can only share a factor with the other's denominator.

@@ -51,7 +51,7 @@ fn smooth_number(edit rng: random.Rng) -> Integer {
 }
 
 fn smooth_fraction(edit rng: random.Rng) -> Fraction {
-  ratio(smooth_number(edit rng).mul_int(rng.below(7) - 3), smooth_number(edit rng))
+  reduced(smooth_number(edit rng).mul_int(rng.below(7) - 3), smooth_number(edit rng))
 }
 
 fn Fraction.is_lowest_form_of(self, top: Integer, bottom: Integer) -> Bool {
@@ -90,7 +90,7 @@ test "fractions that round to the same float are still told apart" {
 }
 
 test "a fraction beyond every float becomes an infinity" {
-  expect ratio(Integer.from_int(10).pow(400), Integer.from_int(-1)).to_float() == -F64.infinity()
+  expect reduced(Integer.from_int(10).pow(400), Integer.from_int(-1)).to_float() == -F64.infinity()
 }
 
 test "decimal text is rounded once, from the exact value" {
@@ -106,7 +106,7 @@ test "decimal text is rounded once, from the exact value" {
 }
 
 test "text keeps the sign and the digits of a fraction that's too long for Ints" {
-  long = ratio(Integer.from_int(10).pow(20).add_int(1), Integer.from_int(10).pow(20).neg())
+  long = reduced(Integer.from_int(10).pow(20).add_int(1), Integer.from_int(10).pow(20).neg())
   expect "{long}" == "-100000000000000000001/100000000000000000000"
   expect long.to_fixed(21) == "-1.000000000000000000010"
   expect long.to_percent(17, :floor) == "-100.00000000000000001%"
@@ -143,7 +143,7 @@ test "a float is the nearest one" (n: i32, d: u32) {
 // The exact distance to a float that's a whole multiple of 2^-200.
 fn distance(from: Fraction, to: F64) -> Fraction {
   scaled = Integer.from_float(to * F64(2).powi(200)) else panic("the float is finite")
-  gap = from.sub(ratio(scaled, Integer.from_int(2).pow(200)))
+  gap = from.sub(reduced(scaled, Integer.from_int(2).pow(200)))
   if gap.sign() < 0 { gap.neg() } else { gap }
 }
 
@@ -160,7 +160,7 @@ test "a float is the nearest one, even if the terms aren't exact as floats" (see
 
 test "a fraction whose terms are too long for floats still has one" {
   huge = Integer.from_int(10).pow(400)
-  expect ratio(huge.add_int(1), huge.mul_int(4)).to_float() == 0.25
+  expect reduced(huge.add_int(1), huge.mul_int(4)).to_float() == 0.25
 }
 
 test "a long sum is exact" {

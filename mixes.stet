@@ -110,7 +110,7 @@ fn mean(rate: Sides) -> Fraction? {
   Sides { before, after } = try filled(rate)
   sum = product(before.numerator, after.denominator)
     .add(product(after.numerator, before.denominator))
-  fraction.ratio(sum, product(before.denominator, after.denominator).mul_int(2))
+  fraction.reduced(sum, product(before.denominator, after.denominator).mul_int(2))
 }
 
 fn change(rate: Sides) -> Fraction? {

@@ -88,7 +88,7 @@ pub fn Rate.reweighted(self, standard: Map<Group, Int>) -> Fraction fails Reweig
 
   if population.is_zero() { fail :empty_standard }
   total = fraction.sum(expected)
-  mean = fraction.ratio(total.numerator, total.denominator.mul(population))
+  mean = fraction.reduced(total.numerator, total.denominator.mul(population))
   proof {
     exact = @expected_total(standard.entry_list())
     rationals.equals_chain(total.value(), sum_of(expected, term => term.value()), exact)

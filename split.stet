@@ -45,7 +45,7 @@ pub fn group_parts(group: Sides, total: Sides) -> Parts {
   prove (within.value() > 0) == group.before.is_below(group.after)
   prove (within.value() < 0) == group.after.is_below(group.before)
   prove if group.keeps_share_of(total) { mix.value() == 0 }
-  Parts { within: fraction.ratio(within, denominator), mix: fraction.ratio(mix, denominator) }
+  Parts { within: fraction.reduced(within, denominator), mix: fraction.reduced(mix, denominator) }
 }
 
 // Returns how far a group moves the total rate. The total's own effect is the whole difference.
@@ -55,7 +55,7 @@ pub fn effect(group: Sides, total: Sides) -> Fraction {
 
   gained = product(group.after.numerator, total.before.denominator)
   lost = product(group.before.numerator, total.after.denominator)
-  fraction.ratio(gained.sub(lost), product(total.before.denominator, total.after.denominator))
+  fraction.reduced(gained.sub(lost), product(total.before.denominator, total.after.denominator))
 }
 
 // Whether every group that has both rates moves one way, and their total moves the other.
