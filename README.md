@@ -275,6 +275,10 @@ which is only tested. [Where the proofs stop](#where-the-proofs-stop) has that a
 - Because of the check on `gcd`, a program that says `must not panic` can't call anything that reduces
   a fraction. That includes `value`, `reweighted`, `compare`, `compare_short`, `break_down` and a
   fraction's `add`, `sub`, `mul` and `div`. One that says `must only panic explicitly` can.
+- A library that says `must not panic` can count, pool and take subgroups away, with any type of
+  group. [slow/strict_library.sh](slow/strict_library.sh) tests that with five types. It may be
+  rejected for calling `filter`, `without` or `regroup`, even with Text groups, since Stet doesn't
+  always give a library the proof that their sums fit.
 
 These are only tested, by examples or against a plain model:
 - the order of a rate's groups, of the plain comparison's rows, of sections and of causes

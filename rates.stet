@@ -137,7 +137,7 @@ pub fn Rate.add_all(edit self, other: Rate<Group>) fails CountError {
       )
     }
 
-    @add_share(group, counts)
+    @add(group, counts.numerator, counts.denominator)
   }
 }
 
@@ -190,25 +190,30 @@ pub fn Rate.minus(self, subgroup: Rate<Group>) -> Rate<Group> fails NotASubgroup
   }
 
   @check_covers(subgroup)
-  var rest = Rate<Group>.new()
+  var groups = Map<Group, Counts>(), total = @total
   for group, counts in @groups {
     spec done = @groups.values()[..@groups.size - _rest.size()]
 
-    invariant rest.total.numerator <= done.sum(each => each.numerator)
-    invariant rest.total.denominator <= done.sum(each => each.denominator)
+    invariant @total.numerator - total.numerator
+      == done.sum(each => each.numerator) - groups.values().sum(each => each.numerator)
+    invariant @total.denominator - total.denominator
+      == done.sum(each => each.denominator) - groups.values().sum(each => each.denominator)
+    invariant every _, left in groups { not left.is_zero() }
     invariant every key: Group {
       if _rest.has(key) {
-        rest.counts(key).is_zero()
+        not groups.has(key)
       } else {
-        @counts(key).is_sum_of(rest.counts(key), subgroup.counts(key))
+        @counts(key).is_sum_of(groups.get(key) else counting.zero, subgroup.counts(key))
       }
     }
 
-    left = counts.minus(subgroup.counts(group)) else panic("the subgroup was checked above")
-    rest.add_share(group, left)
+    taken = subgroup.counts(group)
+    left = less(counts, taken, group)
+    total = less(total, taken, group)
+    if not left.is_zero() { groups.set(group, left) }
   }
 
-  rest
+  Rate { groups, total }
 }
 
 // Takes a subgroup's counts out of this rate, as `minus` does. If that fails, this one is
@@ -256,7 +261,8 @@ fn Rate.check_covers(self, subgroup: Rate<Group>) fails NotASubgroup<Group> {
   for group, taken in subgroup.groups { _ = less(@counts(group), taken, group) }
 }
 
-// Subtracts what a subgroup has in one group.
+// Subtracts what a subgroup has in one group. Its callers are proved not to fail once they're past
+// `check_covers`. A panic there would get them rejected by a library that says `must not panic`.
 fn less<Group: Copy + Owned>(counts: Counts, taken: Counts, group: Group) -> Counts
     fails NotASubgroup<Group> {
   counts.minus(taken) else fail NotASubgroup { group }
@@ -318,7 +324,8 @@ pub fn Rate.regroup<Group: Key + Copy + Owned, Coarser: Key + Copy + Owned>(
   regrouped
 }
 
-// Adds counts to a rate whose final total is known to fit, so they can't be too large.
+// Adds counts to a rate whose final total is known to fit, so they can't be too large. A library
+// that says `must not panic` may be rejected for this panic, so a call that can fail uses `add`.
 fn Rate.add_share(edit self, group: Group, counts: Counts) {
   @add(group, counts.numerator, counts.denominator) catch _ {
     panic("a rate's parts fit, since its total does")

@@ -2,6 +2,8 @@
 # Releases a user's library that says `must not panic`, and makes each call that README.md allows
 # there. Each kind of group gets a library of its own, since one that also has Int groups can pass
 # when the others alone would not.
+#
+# Run it from the project's top. It takes about two minutes, since `stet add` proves the guards.
 set -eu
 
 package=$PWD
