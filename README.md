@@ -40,7 +40,7 @@ A group can be a Text, a number, your own variant, a tuple or any other key of a
 | `a.plus(b)`, `rates.pool(list)` | Pool counts, group by group | a total outgrows an Int |
 | `running.add_all(batch)` | Pools a rate into a running total, in place | a total outgrows an Int |
 | `rate.minus(subgroup)` | Takes a subgroup's counts away | a count would go below 0 |
-| `running.take_away(subgroup)` | Takes them out of a running total, in place | `minus` would, and for the same reason |
+| `running.take_away(subgroup)` | Takes them out of a running total, in place | a count would go below 0 |
 | `rate.without(group)`, `rate.filter(keep)` | Leave whole groups out | |
 | `rate.regroup(coarser)` | Merges groups, such as (region, product) into region | |
 | `rate.sizes()` | Gives a Map of the denominators that aren't 0, to use as a standard | |
@@ -286,36 +286,41 @@ These are only tested, by examples or against a plain model:
 - `to_float`, and that decimal text has no extra zeros in front
 - which group a refusal names, if several are at fault
 - that `total.minus(counts)` is the total that `without` gives
-- how long each call takes
+- that pooling, `take_away` and arithmetic with a short fraction take linear time
 - the wording of errors
 
 [tests/model.tests](tests/model.tests) also checks the answers independently of the claims, with up
 to 40 groups and with counts up to the largest Int.
 
 ## Speed
-Counting and pooling take constant time for each group. On a [running total](#keeping-a-running-total)
-of 100,000 groups, taking away 100,000 single orders took 10 ms, and leaving out each group in turn
-took 20 ms. Moving a 30-day window through a year, with 200 orders an hour, took 0.3 s.
+Counting and pooling take constant time for each group. On a running total of 100,000 groups, 100,000
+calls of `take_away` for one order each took 10 ms. Getting the overall rate without each group in
+turn, [as above](#keeping-a-running-total), took 20 ms. Moving a 30-day window through a year, with
+200 orders an hour, took 0.3 s.
 
-Exact sums get longer with each group, so comparing and reweighting take more than linear time. In
-[bench/main.stet](bench/main.stet), with denominators of up to a million, comparing took 8 ms for
-1,000 groups, 3 s for 100,000 and 55 s for a million. With denominators of up to 1,000, a million
-groups took 2 s.
-
-A short comparison takes about as long as the plain one, however many groups are small. On 100,000
-groups, both took 0.5 s with denominators of up to 1,000. With denominators of up to a million, it
-took 4.5 to 6.8 s where `compare` took 5.4 to 6 s.
-
-A breakdown takes up to about three times as long as a comparison. These times are from the same
-benchmark on a slower machine, where they varied by up to half from run to run. The run with 100,000
-groups used under 200 MB.
+**Comparing and breaking down are slow if there are many groups with large denominators,** such as
+amounts in cents. These times are from [bench/main.stet](bench/main.stet), which draws denominators
+at random. The last four columns are for `break_down`. A slower or busy machine can take twice as
+long. The runs with 100,000 groups used about 200 MB.
 
 | Groups | Denominators up to | `compare` | 2 sections | 1,000 sections | 2 groups in each section | 1 group in each |
 |-:|-:|-:|-:|-:|-:|-:|
-| 1,000 | 1,000,000 | 13 ms | 24 ms | 21 ms | 34 ms | 20 ms |
-| 100,000 | 1,000 | 0.5 s | 1.3 s | 1.0 s | 1.3 s | 1.3 s |
-| 100,000 | 1,000,000 | 6 s | 9 s | 7 s | 11 s | 5 s |
-| 1,000,000 | 1,000 | 5 s | 16 s | 16 s | 18 s | 14 s |
+| 1,000 | 1,000,000 | 5 ms | 10 ms | 8 ms | 12 ms | 8 ms |
+| 10,000 | 1,000,000,000 | 0.2 s | 0.4 s | 0.4 s | 0.5 s | 0.2 s |
+| 100,000 | 1,000 | 0.2 s | 0.8 s | 0.7 s | 0.8 s | 0.7 s |
+| 100,000 | 1,000,000 | 1.3 s | 2.4 s | 2.3 s | 3.5 s | 1.9 s |
+| 100,000 | 1,000,000,000 | 7 s | 11 s | 11 s | 19 s | 8 s |
+| 1,000,000 | 1,000 | 2.4 s | 9 s | 7 s | 9 s | 8 s |
+
+What makes the times grow is the length of the exact totals. A total's denominator is a common
+multiple of the groups' denominators, so it gets longer with each one that brings a new factor. On
+100,000 groups, the denominator of `within` had about 450 digits with denominators of up to 1,000,
+160,000 with up to a million, and 740,000 with up to a billion. Keeping such a total in lowest terms
+takes a time that's nearly the square of its length. So with denominators of up to a billion,
+comparing 200,000 groups took 22 s. With up to a million, a million groups took 19 s.
+
+A short comparison takes about as long as the plain one, however many groups are small. Reweighting
+grows in the same way, and takes about a third as long.
 
 ### Working with the rows
 A row's parts are short fractions, and a total such as `within` is a long one. `add`, `sub`, `mul`
