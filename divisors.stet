@@ -90,18 +90,20 @@ pub proof fn product_is_coprime(a: Int, b: Int, g: Int, c: Int, d: Int, h: Int) 
   claim are_coprime(a * c, b * d)
 
   factor_is_coprime(a * g, d, h)
-  factor_is_coprime(d, a, g)
-  coprime_to_product(a, b, d)
-  factor_is_coprime(c * h, b, g)
-  factor_is_coprime(b, c, h)
-  coprime_to_product(c, b, d)
+  factor_is_coprime(d, a, g)   // So a shares nothing with d,
+  coprime_to_product(a, b, d)  // nor with b * d.
+
+  factor_is_coprime(c * h, b, g)  // In the same way,
+  factor_is_coprime(b, c, h)      // c shares nothing with b,
+  coprime_to_product(c, b, d)     // nor with b * d.
+
   coprime_either_way(a, b * d)
   coprime_either_way(c, b * d)
-  coprime_to_product(b * d, a, c)
-  coprime_either_way(b * d, a * c)
+  coprime_to_product(b * d, a, c)   // So neither does a * c,
+  coprime_either_way(b * d, a * c)  // whichever comes first.
 }
 
-pub proof fn coprime_either_way(a: Int, b: Int) { claim are_coprime(a, b) == are_coprime(b, a) }
+proof fn coprime_either_way(a: Int, b: Int) { claim are_coprime(a, b) == are_coprime(b, a) }
 
 pub proof fn coprime_to_product(n: Int, a: Int, b: Int) {
   require are_coprime(n, a), are_coprime(n, b)

@@ -200,7 +200,6 @@ pub fn Fraction.div(self, divisor: Fraction) -> Fraction? {
   }
 
   if divisor.numerator.is_zero() { return none }
-  proof divisors.coprime_either_way(divisor.top(), divisor.bottom())
   @times(divisor.denominator, divisor.numerator)
 }
 

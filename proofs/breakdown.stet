@@ -266,11 +266,6 @@ proof fn causes_add_up<Group: Copy + Owned, Section: Copy + Owned>(
     cause => cause.amount.value(),
   )
   all_parts_add_up(sections)
-  rationals.equals_chain(
-    sum,
-    sum_of(parts, cause => cause.amount.value()),
-    sum_of(sections, listed => listed.effect()),
-  )
   mix = sum_of(sections, listed => listed.both_mixes())
   rationals.sums_add(
     sections,
