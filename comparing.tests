@@ -1,4 +1,4 @@
-import ./helpers { over }
+import ./helpers { over, points }
 
 test "a difference is split into its two parts, group by group" {
   before = Rate<Text>.of([("shoes", 2, 20), ("books", 4, 80)])
@@ -93,4 +93,72 @@ test "a reversal is seen even if it's too small for a float" {
   before = Rate<Text>.of([("a", n / 4, n), ("b", n, 2 * n)])
   after = Rate<Text>.of([("a", n + 1, 4 * n), ("b", n + 1, 2 * n)])
   expect compare(before, after).is_reversal
+}
+
+test "a late return is refused, until its group is merged into another" {
+  may = Rate<Text>.of([("books", 40, 800), ("shoes", 60, 197), ("hats", 0, 3)])
+  june = Rate<Text>.of([("books", 16, 400), ("shoes", 149, 600), ("hats", 1, 0)])
+  expect compare(may, june) fails :no_denominator("hats")
+
+  (before, after) = (merged(may, "hats", "shoes"), merged(june, "hats", "shoes"))
+  expect "{before.total}, then {after.total}" == "100 out of 1000, then 166 out of 1000"
+  change = compare(before, after)
+  expect (points(change.difference), points(change.within), points(change.mix))
+    == ("6.6", "-2.6", "9.2")
+  expect change.is_reversal
+}
+
+test "a renamed group's change is all mix, until it has one name on both sides" {
+  before = Rate<Text>.of([("books", 40, 800), ("shoes", 60, 200)])
+  after = Rate<Text>.of([("books", 40, 800), ("sneakers", 120, 200)])
+  apart = compare(before, after)
+  expect (points(apart.difference), points(apart.within), points(apart.mix)) == ("6", "0", "6")
+  expect rows(apart) == ["books: 0, 0", "shoes: 0, -6", "sneakers: 0, 12"]
+
+  joined = compare(before, merged(after, "sneakers", "shoes"))
+  expect (points(joined.difference), points(joined.within), points(joined.mix)) == ("6", "6", "0")
+  expect rows(joined) == ["books: 0, 0", "shoes: 6, 0"]
+  expect not apart.is_reversal and not joined.is_reversal
+}
+
+fn merged(rate: Rate<Text>, from: Text, into: Text) -> Rate<Text> {
+  rate.regroup(group => if group == from { into } else { group })
+}
+
+// Writes each row with its within and its mix.
+fn rows(change: Comparison<Text>) -> List<Text> {
+  change.groups.map(row => "{row.group}: {points(row.within)}, {points(row.mix)}")
+}
+
+test "printed parts can miss the printed whole by more than one in the last place" {
+  before = Rate<Int>.of(List.filled_by(6, group => (group, 0, 100)))
+  change = compare(before, Rate<Int>.of(List.filled_by(6, group => (group, 1, 100))))
+  expect change.groups.map(row => row.within) == List.filled(6, over(1, 600))
+  expect change.groups.all(row => row.within.to_percent(1) == "0.2%")
+  expect change.within == over(6, 600) and change.within.to_percent(1) == "1.0%"
+}
+
+test "one shared group raises the plain flag, in every kind of comparison" {
+  before = Rate<Text>.of([("coats", 10, 1000), ("hats", 1, 1)])
+  after = Rate<Text>.of([("capes", 300, 1000), ("hats", 0, 1)])
+  expect compare(before, after).is_reversal
+
+  short = compare_short(before, after, 50)
+  expect short.is_reversal and short.other is some(row) and row.groups == ["hats"]
+
+  change = break_down(before, after, group => group == "hats")
+  expect change.is_reversal and not change.is_merged_reversal
+  expect change.sections.map(section => section.is_reversal) == [false, false]
+}
+
+test "every kind of comparison names the first row at fault" {
+  sound = Rate<Text>.of([("a", 1, 10), ("b", 2, 10)])
+  stray = Rate<Text>.of([("c", 1, 0), ("b", 1, 0), ("a", 1, 10)])
+  expect compare(sound, stray) fails :no_denominator("b")
+  expect compare_short(sound, stray, 50) fails :no_denominator("b")
+  expect break_down(sound, stray, group => group) fails :no_denominator("b")
+
+  expect compare(stray, sound) fails :no_denominator("c")
+  expect compare_short(stray, sound, 50) fails :no_denominator("c")
+  expect break_down(stray, sound, group => group) fails :no_denominator("c")
 }

@@ -124,6 +124,24 @@ test "a refusal names the subgroup's first group at fault, and leaves a running 
   expect running == start and running.groups.keys() == ["a", "b", "c"]
 }
 
+test "either way of taking away can leave a group with no denominator" {
+  start = Returns.of([("a", 9, 10), ("b", 3, 10)])
+  subgroup = Returns.of([("a", 0, 8), ("b", 0, 10)])
+  var running = copy start
+  running.take_away(subgroup)
+  for rest in [start.minus(subgroup), running] {
+    expect rest.groups.map((group, counts) => "{group}: {counts}")
+      == ["a: 9 out of 2", "b: 3 out of 0"]
+    expect "{rest.total}" == "12 out of 2"
+    expect rest.counts("b").value() is none and rest.sizes().keys() == ["a"]
+  }
+
+  (stray, alone) = (Returns.of([("b", 3, 0)]), Returns.of([("a", 9, 2)]))
+  expect running.minus(stray) == alone
+  running.take_away(stray)
+  expect running == alone
+}
+
 test "whole groups can be left out" {
   rate = Returns.of([("shoes", 9, 40), ("hats", 1, 5), ("books", 3, 55)])
   expect rate.without("shoes").value() == over(4, 60)

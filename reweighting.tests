@@ -52,3 +52,10 @@ test "a standard has to be a population" {
   expect town.reweighted(Map.of_pairs([(:young, 0)])) fails :empty_standard
   expect Rate<Age>.new().reweighted(Map()) fails :empty_standard
 }
+
+test "a standard is refused for a group that it omits, and otherwise for its first fault" {
+  rate = Rate<Text>.of([("a", 1, 10), ("b", 3, 0), ("c", 1, 10)])
+  expect rate.reweighted(Map.of_pairs([("b", 1), ("a", -1)])) fails :not_in_standard("c")
+  expect rate.reweighted(Map.of_pairs([("b", 1), ("a", -1), ("c", 1)])) fails :no_rate("b")
+  expect rate.reweighted(Map.of_pairs([("a", -1), ("b", 1), ("c", 1)])) fails :negative_size("a")
+}
