@@ -242,22 +242,6 @@ fn section_change<Group: Key + Copy + Owned, Section: Key + Copy + Owned>(
   }
 }
 
-// Adds up each item's term.
-fn sum_by<T: Owned>(items: [T], term: pure fn(T) -> Fraction) -> Fraction {
-  claim result.value().equals(sum_of(items, item => term(item).value()))
-
-  terms = items.map(term)
-  total = fraction.sum(terms)
-  proof rationals.replace_items(
-    total.value(),
-    terms,
-    each => each.value(),
-    items,
-    item => term(item).value(),
-  )
-  total
-}
-
 fn SectionChange.sides(self) -> Sides { Sides { before: @before, after: @after } }
 fn LocalChange.sides(self) -> Sides { Sides { before: @before, after: @after } }
 

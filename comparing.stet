@@ -134,14 +134,24 @@ pub fn compare<Group: Key + Copy + Owned>(
   // The list has each group once, so the groups' effects add up to the whole difference.
   prove every i, change in groups { change.sides() == pairs.values()[i] }
   prove every i, change in groups { change.sides() == sides_of(pairs.keys()[i], before, after) }
-  prove groups.map(change => change.sides()).sum(sides => sides.before.numerator)
-    == groups.sum(change => change.before.numerator)
-  prove groups.map(change => change.sides()).sum(sides => sides.after.numerator)
-    == groups.sum(change => change.after.numerator)
+  prove total.is_pool_of(groups.map(change => change.sides()))
+  prove every group: Group {
+    groups.count(change => change.group == group) == if pairs.has(group) { 1 } else { 0 }
+  } by {
+    row_count(groups, pairs, group)
+  }
 
-  parts = add_up(groups, proof_only(total))
+  parts = summed_parts(groups)
   difference = split.effect(total, total)
-  proof split.parts_make_the_whole(difference, parts, total.effect_on(total), total.scale())
+  proof groups_make_the_difference(
+    groups,
+    total,
+    difference,
+    parts.within.value(),
+    parts.mix.value(),
+  )
+  proof parts_keep_signs(groups, parts)
+  proof within_opposes_reversal(groups, total, difference, parts)
   proof pairs_show_reversal(before, after, pairs)
   Comparison {
     before: rate_before,
@@ -259,56 +269,13 @@ fn group_changes<Group: Key + Copy + Owned>(
   changes
 }
 
-// Adds up the groups' parts. Like `fraction.sum`, it goes by halves to keep the numbers short.
-fn add_up<Group: Owned>(changes: [GroupChange<Group>], total: ProofOnly<Sides>) -> Parts {
-  spec are_explained = every change in changes { change.parts().explain(change.sides(), total) }
+fn summed_parts<Group: Owned>(changes: [GroupChange<Group>]) -> Parts {
+  claim are_sums_of(result, changes)
 
-  claim if are_explained {
-    result.add_up_to(joint_effect(changes, total), total.scale())
+  Parts {
+    within: sum_by(changes, change => change.within),
+    mix: sum_by(changes, change => change.mix),
   }
-
-  claim if changes.all(change => change.within.top() >= 0) { result.within.top() >= 0 }
-  claim if changes.all(change => change.within.top() <= 0) { result.within.top() <= 0 }
-  claim if changes.all(change => change.mix.top() == 0) { result.mix.top() == 0 }
-  claim result.within.value().equals(sum_of(changes, change => change.within.value()))
-  claim result.mix.value().equals(sum_of(changes, change => change.mix.value()))
-  decreases changes.size
-
-  if changes.is_empty() {
-    return Parts { within: Fraction.from_int(0), mix: Fraction.from_int(0) }
-  }
-
-  if changes is [only] { return only.parts() }
-  half = changes.size / 2
-  front = add_up(changes[..half], total)
-  back = add_up(changes[half..], total)
-  sum = front.add(back)
-  proof if are_explained {
-    front_effect = joint_effect(changes[..half], total)
-    back_effect = joint_effect(changes[half..], total)
-    split.wholes_add(sum, front, back, front_effect, back_effect, total.scale())
-  }
-
-  proof {
-    rationals.pieces_add(
-      changes,
-      change => change.within.value(),
-      half,
-      front.within.value(),
-      back.within.value(),
-      sum.within.value(),
-    )
-    rationals.pieces_add(
-      changes,
-      change => change.mix.value(),
-      half,
-      front.mix.value(),
-      back.mix.value(),
-      sum.mix.value(),
-    )
-  }
-
-  sum
 }
 
 fn GroupChange.sides(self) -> Sides { Sides { before: @before, after: @after } }
@@ -336,8 +303,7 @@ spec fn falls_while_groups_rise<Group: Key + Copy + Owned>(
     }
 }
 
-// How far these groups together move the total rate, as a numerator over the total's scale.
-spec fn joint_effect<Group: Owned>(changes: [GroupChange<Group>], total: Sides) -> Int {
-  changes.sum(change => change.after.numerator) * total.before.denominator
-    - changes.sum(change => change.before.numerator) * total.after.denominator
+spec fn are_sums_of<Group: Owned>(parts: Parts, changes: [GroupChange<Group>]) -> Bool {
+  parts.within.value().equals(sum_of(changes, change => change.within.value()))
+    and parts.mix.value().equals(sum_of(changes, change => change.mix.value()))
 }

@@ -151,20 +151,27 @@ pub fn Fraction.add(self, other: Fraction) -> Fraction {
   Fraction { numerator: take left.first, denominator: first.mul(second).mul(left.second) }
 }
 
-// Adds up any number of fractions. A total's denominator grows with each new term, so this adds by
-// halves, which keeps most of the work on short numbers.
+// Adds up any number of fractions, much faster than a loop of `add` does.
 pub fn sum(terms: [Fraction]) -> Fraction {
   claim result.value().equals(sum_of(terms, term => term.value()))
-  decreases terms.size
 
-  if terms.is_empty() { return Fraction.from_int(0) }
-  if terms is [only] { return only }
-  half = terms.size / 2
-  (front, back) = (sum(terms[..half]), sum(terms[half..]))
+  sum_by(terms, term => term)
+}
+
+// Adds up each item's term. A total's denominator grows with each new term, so this adds by halves,
+// which keeps most of the work on short numbers.
+internal fn sum_by<T: Owned>(items: [T], term: pure fn(T) -> Fraction) -> Fraction {
+  claim result.value().equals(sum_of(items, item => term(item).value()))
+  decreases items.size
+
+  if items.is_empty() { return Fraction.from_int(0) }
+  if items is [only] { return term(only) }
+  half = items.size / 2
+  (front, back) = (sum_by(items[..half], term), sum_by(items[half..], term))
   total = front.add(back)
   proof rationals.pieces_add(
-    terms,
-    term => term.value(),
+    items,
+    item => term(item).value(),
     half,
     front.value(),
     back.value(),

@@ -6,11 +6,12 @@ pub module
 // Every guard in the package has to be proved, including those of code that's added later.
 must only panic explicitly
 
-part reweighting, comparing, shortening, breakdown, causes, proofs/shortening, proofs/breakdown
+part reweighting, comparing, shortening, breakdown, causes
+part proofs/comparing, proofs/shortening, proofs/breakdown
 
 import big { Integer }
 import ./counts as counting
-import ./fraction
+import ./fraction { sum_by }
 import ./mixes
 import ./rationals { Rational, quotient, sum_of, whole }
 import ./split { Parts, Sides }

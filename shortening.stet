@@ -104,8 +104,8 @@ pub fn compare_short<Group: Key + Copy + Owned>(
   }
 
   // Adding up takes most of the time. Calling `compare` would add the small groups up twice.
-  small_parts = add_up(small, proof_only(total))
-  kept_parts = add_up(groups, proof_only(total))
+  small_parts = summed_parts(small)
+  kept_parts = summed_parts(groups)
   parts = kept_parts.add(small_parts)
   other = other_row(small, small_parts)
   difference = split.effect(total, total)
@@ -195,11 +195,6 @@ spec fn combines<Group: Key + Copy + Owned>(
     and Sides { before: row.before, after: row.after }.is_pool_of(
       small.map(change => change.sides())
     )
-}
-
-spec fn are_sums_of<Group: Owned>(parts: Parts, changes: [GroupChange<Group>]) -> Bool {
-  parts.within.value().equals(sum_of(changes, change => change.within.value()))
-    and parts.mix.value().equals(sum_of(changes, change => change.mix.value()))
 }
 
 // Whether the two parts add up to the difference, and the rows to each part.

@@ -6,9 +6,8 @@
 //     within = (the change in rate)  * (the mean of the two shares)
 //     mix    = (the change in share) * (the mean of the two rates)
 
-import big { Integer, multiply_both_sides }
+import big { Integer }
 import ./counts { Counts }
-import ./divisors { cancel }
 import ./fraction { Fraction }
 import ./rationals { Rational, midpoint, quotient, whole }
 
@@ -45,7 +44,20 @@ pub fn group_parts(group: Sides, total: Sides) -> Parts {
   prove (within.value() > 0) == group.before.is_below(group.after)
   prove (within.value() < 0) == group.after.is_below(group.before)
   prove if group.keeps_share_of(total) { mix.value() == 0 }
-  Parts { within: fraction.reduced(within, denominator), mix: fraction.reduced(mix, denominator) }
+  parts = Parts {
+    within: fraction.reduced(within, denominator),
+    mix: fraction.reduced(mix, denominator),
+  }
+
+  proof rationals.add_over(
+    denominator.value(),
+    parts.within.value(),
+    within.value(),
+    parts.mix.value(),
+    mix.value(),
+    quotient(group.effect_on(total), total.scale()),
+  )
+  parts
 }
 
 // Returns how far a group moves the total rate. The total's own effect is the whole difference.
@@ -91,9 +103,6 @@ pub fn pool(groups: [Sides]) -> Sides? {
 
 pub fn Parts.add(self, other: Parts) -> Parts {
   claim result.within.is_sum_of(@within, other.within) and result.mix.is_sum_of(@mix, other.mix)
-  claim if @within.top() >= 0 and other.within.top() >= 0 { result.within.top() >= 0 }
-  claim if @within.top() <= 0 and other.within.top() <= 0 { result.within.top() <= 0 }
-  claim if @mix.top() == 0 and other.mix.top() == 0 { result.mix.top() == 0 }
 
   Parts { within: @within.add(other.within), mix: @mix.add(other.mix) }
 }
@@ -184,54 +193,12 @@ pub spec fn Parts.follow_kitagawa(self, group: Sides, total: Sides) -> Bool {
       .equals(share_after.minus(share_before).times(midpoint(rate_before, rate_after)))
 }
 
-// The numerator and the denominator of within + mix.
-spec fn Parts.top(self) -> Int {
-  @within.top() * @mix.bottom() + @mix.top() * @within.bottom()
-}
-
-spec fn Parts.bottom(self) -> Int { @within.bottom() * @mix.bottom() }
-
-// Whether within + mix is exactly top / bottom.
-pub spec fn Parts.add_up_to(self, top: Int, bottom: Int) -> Bool {
-  @top() * bottom == top * @bottom()
-}
-
 // Whether the parts add up to the group's effect, each is 0 if its kind of change is absent, and
 // `within` goes the way that the group's rate does.
 pub spec fn Parts.explain(self, group: Sides, total: Sides) -> Bool {
-  @add_up_to(group.effect_on(total), total.scale())
+  @within.value().plus(@mix.value()).equals(quotient(group.effect_on(total), total.scale()))
     and (if group.keeps_rate() { @within.top() == 0 })
     and (if @within.top() > 0 { group.before.is_below(group.after) })
     and (if @within.top() < 0 { group.after.is_below(group.before) })
     and (if group.keeps_share_of(total) { @mix.top() == 0 })
-}
-
-// Adding parts to parts adds their wholes. The steps multiply each given equation up to one common
-// denominator, and then cancel it.
-pub proof fn wholes_add(sum: Parts, a: Parts, b: Parts, a_top: Int, b_top: Int, bottom: Int) {
-  require sum.within.is_sum_of(a.within, b.within), sum.mix.is_sum_of(a.mix, b.mix)
-  require a.add_up_to(a_top, bottom), b.add_up_to(b_top, bottom)
-  claim sum.add_up_to(a_top + b_top, bottom)
-
-  withins = a.within.bottom() * b.within.bottom()
-  mixes = a.mix.bottom() * b.mix.bottom()
-  multiply_both_sides(
-    sum.mix.bottom() * mixes * bottom,
-    sum.within.top() * withins,
-    (a.within.top() * b.within.bottom() + b.within.top() * a.within.bottom()) * sum.within.bottom(),
-  )
-  multiply_both_sides(
-    sum.within.bottom() * withins * bottom,
-    sum.mix.top() * mixes,
-    (a.mix.top() * b.mix.bottom() + b.mix.top() * a.mix.bottom()) * sum.mix.bottom(),
-  )
-  multiply_both_sides(sum.bottom() * b.bottom(), a.top() * bottom, a_top * a.bottom())
-  multiply_both_sides(sum.bottom() * a.bottom(), b.top() * bottom, b_top * b.bottom())
-  cancel(a.bottom() * b.bottom(), sum.top() * bottom, (a_top + b_top) * sum.bottom())
-}
-
-// If the parts and the whole both come to top / bottom, the whole is the sum of the parts.
-pub proof fn parts_make_the_whole(whole: Fraction, parts: Parts, top: Int, bottom: Int) {
-  require whole.is_ratio(top, bottom), parts.add_up_to(top, bottom)
-  claim whole.is_sum_of(parts.within, parts.mix)
 }

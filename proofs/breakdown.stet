@@ -187,54 +187,6 @@ proof fn group_offsets_add<Group: Owned>(
   )
 }
 
-// The groups' two parts add up to the difference.
-proof fn groups_make_the_difference<Group: Owned>(
-  changes: [GroupChange<Group>],
-  total: Sides,
-  difference: Fraction,
-  within: Rational,
-  mix: Rational,
-) {
-  require total.has_both_rates(), total.is_pool_of(changes.map(change => change.sides()))
-  require every change in changes { change.parts().explain(change.sides(), total) }
-  require difference.is_ratio(total.effect_on(total), total.scale())
-  require within.equals(sum_of(changes, change => change.within.value()))
-  require mix.equals(sum_of(changes, change => change.mix.value()))
-
-  claim difference.value().equals(within.plus(mix))
-
-  effects = sum_of(changes, change => change.effect())
-  rationals.sums_add(
-    changes,
-    change => change.effect(),
-    change => change.within.value(),
-    change => change.mix.value(),
-  )
-  rationals.tops_add(
-    changes,
-    change => change.effect(),
-    change => change.after.numerator * total.before.denominator
-      - change.before.numerator * total.after.denominator,
-    total.scale(),
-  )
-
-  // An effect is linear in the numerators, so the groups' effects add up to the total's.
-  prove changes.sum(change => change.before.numerator) == total.before.numerator,
-    changes.sum(change => change.after.numerator) == total.after.numerator
-  rationals.equals_chain(
-    difference.value(),
-    quotient(total.effect_on(total), total.scale()),
-    effects,
-  )
-  rationals.replace_addends(
-    difference.value(),
-    sum_of(changes, change => change.within.value()),
-    within,
-    sum_of(changes, change => change.mix.value()),
-    mix,
-  )
-}
-
 // Leaving out the zeros and ranking the rest doesn't change what the parts add up to.
 proof fn causes_add_up<Group: Copy + Owned, Section: Copy + Owned>(
   change: Breakdown<Group, Section>,
@@ -364,4 +316,3 @@ spec fn SectionChange.mix(self, total: Sides) -> Rational {
 
 spec fn SectionChange.both_mixes(self) -> Rational { @inside.value().plus(@between.value()) }
 spec fn SectionChange.effect(self) -> Rational { @within.value().plus(@both_mixes()) }
-spec fn GroupChange.effect(self) -> Rational { @within.value().plus(@mix.value()) }

@@ -234,7 +234,29 @@ pub proof fn sum_scales<T: Exact>(
   replace_factor(scaled, sum_of(items, term), total, factor)
 }
 
-// Terms over one bottom add up as their tops do.
+// Two terms over one bottom add up as their tops do.
+pub proof fn add_over(
+  bottom: Int,
+  a: Rational,
+  a_top: Int,
+  b: Rational,
+  b_top: Int,
+  sum: Rational,
+) {
+  require bottom > 0, a.equals(quotient(a_top, bottom)), b.equals(quotient(b_top, bottom))
+  require sum.equals(quotient(a_top + b_top, bottom))
+  claim a.plus(b).equals(sum)
+
+  equals_add(a, quotient(a_top, bottom), b, quotient(b_top, bottom))
+  equals_chain(
+    a.plus(b),
+    quotient(a_top, bottom).plus(quotient(b_top, bottom)),
+    quotient(a_top + b_top, bottom),
+  )
+  equals_chain(a.plus(b), quotient(a_top + b_top, bottom), sum)
+}
+
+// So do any number of them.
 pub proof fn tops_add<T: Exact>(
   items: [T],
   term: fn(T) -> Rational,
@@ -254,10 +276,17 @@ pub proof fn tops_add<T: Exact>(
   }
 }
 
-// A sum of zeros is 0.
-pub proof fn zeros_add<T: Exact>(items: [T], term: fn(T) -> Rational, total: Rational) {
-  require total.equals(sum_of(items, term)), every item in items { term(item).top == 0 }
-  claim total.top == 0
+// A sum is only negative if a term is, and only positive if a term is. So a sum of zeros is 0.
+pub proof fn sum_keeps_sign<T: Exact>(items: [T], term: fn(T) -> Rational, total: Rational) {
+  require total.equals(sum_of(items, term))
+  claim if every item in items { term(item).top >= 0 } { total.top >= 0 }
+  claim if every item in items { term(item).top <= 0 } { total.top <= 0 }
+  decreases items.size
+
+  if items.size > 0 {
+    front = items[..items.size - 1]
+    sum_keeps_sign(front, term, sum_of(front, term))
+  }
 }
 
 // Leaving items out of a sum is the same as counting them as 0.

@@ -40,14 +40,7 @@ proof fn groups_divide<Group: Key + Copy + Owned>(
   prove kept.count(change => change.group == group)
       + changes.filter(change => change.is_small(size)).count(change => change.group == group)
     == changes.count(change => change.group == group)
-  prove changes.count(change => change.group == group)
-    == changes.map(change => change.group).count(key => key == group)
-  distinct_count(pairs.keys(), group)
-}
-
-proof fn distinct_count<Group: Key + Copy + Owned>(keys: [Group], group: Group) {
-  require keys.all_distinct(key => key)
-  claim keys.count(key => key == group) == if keys.has(group) { 1 } else { 0 }
+  row_count(changes, pairs, group)
 }
 
 // The subtotals of the small groups and of the rest add up to the total.
@@ -100,10 +93,10 @@ proof fn parts_stay_apart<Group: Key + Copy + Owned>(
   claim row.keeps_parts_apart(before, after)
 
   if every group in row.groups { sides_of(group, before, after).keeps_rate() } {
-    rationals.zeros_add(small, change => change.within.value(), row.within.value())
+    rationals.sum_keeps_sign(small, change => change.within.value(), row.within.value())
   }
 
   if every group in row.groups { sides_of(group, before, after).keeps_share_of(total) } {
-    rationals.zeros_add(small, change => change.mix.value(), row.mix.value())
+    rationals.sum_keeps_sign(small, change => change.mix.value(), row.mix.value())
   }
 }
