@@ -64,22 +64,14 @@ pub fn break_down<Group: Key + Copy + Owned, Section: Key + Copy + Owned>(
   after: Rate<Group>,
   section_of: fn(Group) -> Section,
 ) -> Breakdown<Group, Section> fails CompareError<Group> {
-  spec totals = Sides { before: before.total, after: after.total }
+  spec totals = totals_of(before, after)
 
   claim never panics except [fraction.wrong_gcd, "deep recursion"]
-  claim succeeds
-    == (totals.has_both_rates()
-      and every group: Group { sides_of(group, before, after).can_be_split() })
-  claim (fails :undefined) == (before.total.denominator == 0 or after.total.denominator == 0)
-  claim if fails :no_denominator(group) {
-    before.counts(group).lacks_denominator() or after.counts(group).lacks_denominator()
-  }
-
+  claim succeeds == can_be_compared(before, after)
+  claim if fails reason { reason.is_true_of(before, after) }
   claim if fails reason and compare(before, after) fails plain { reason == plain }
   claim if succeeds {
-    result.before.is_ratio(before.total.numerator, before.total.denominator)
-      and result.after.is_ratio(after.total.numerator, after.total.denominator)
-      and result.difference.is_ratio(totals.effect_on(totals), totals.scale())
+    are_rates_of(before, after, result.before, result.after, result.difference)
   }
 
   claim if succeeds { result.adds_up() }
@@ -113,53 +105,24 @@ pub fn break_down<Group: Key + Copy + Owned, Section: Key + Copy + Owned>(
     causes_add_up(result)
   }
 
-  rate_before = before.value() else fail :undefined
-  rate_after = after.value() else fail :undefined
-  total = Sides { before: before.total, after: after.total }
-  pairs = pair_up(before, after)
-  changes = group_changes(pairs, total)
-  prove if compare(before, after) returns plain { identical(plain.groups, changes) }
-  prove every i, change in changes { change.sides() == pairs.values()[i] }
-  prove every i, change in changes { change.sides() == sides_of(pairs.keys()[i], before, after) }
-  prove total.is_pool_of(changes.map(change => change.sides()))
-  sections = section_changes(changes, total, section_of)
+  basis = basis_of(before, after)
+  sections = section_changes(basis.changes, basis.totals, section_of)
     else panic("each group has a rate, and their counts fit since the total does")
   within = sum_by(sections, section => section.within)
   inside = sum_by(sections, section => section.inside)
   between = sum_by(sections, section => section.between)
-  difference = split.effect(total, total)
-  proof {
-    mix = inside.value().plus(between.value())
-    pairs_show_reversal(before, after, pairs)
-    totals_agree(
-      sections,
-      changes,
-      total,
-      section_of,
-      within.value(),
-      inside.value(),
-      between.value(),
-    )
-    groups_make_the_difference(changes, total, difference, within.value(), mix)
-    if compare(before, after) returns plain {
-      rationals.equals_chain(
-        within.value(),
-        sum_of(changes, change => change.within.value()),
-        plain.within.value(),
-      )
-      rationals.equals_chain(plain.mix.value(), sum_of(changes, change => change.mix.value()), mix)
-    }
-  }
-
+  proof sections_make_the_totals(
+    before, after, basis, sections, section_of, within, inside, between,
+  )
   Breakdown {
-    before: rate_before,
-    after: rate_after,
-    difference,
+    before: take basis.before,
+    after: take basis.after,
+    difference: take basis.difference,
     within,
     inside,
     between,
-    is_reversal: split.is_reversal(pairs.values(), total),
-    is_merged_reversal: split.is_reversal(sections.map(section => section.sides()), total),
+    is_reversal: basis.is_reversal,
+    is_merged_reversal: split.is_reversal(sections.map(section => section.sides()), basis.totals),
     causes: ranked_causes(sections),
     sections,
   }

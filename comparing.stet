@@ -53,47 +53,18 @@ pub fn compare<Group: Key + Copy + Owned>(
   before: Rate<Group>,
   after: Rate<Group>,
 ) -> Comparison<Group> fails CompareError<Group> {
-  spec totals = Sides { before: before.total, after: after.total }
+  spec totals = totals_of(before, after)
 
   claim never panics except [fraction.wrong_gcd, "deep recursion"]
-  claim succeeds
-    == (totals.has_both_rates()
-      and every group: Group { sides_of(group, before, after).can_be_split() })
-  claim (fails :undefined) == (before.total.denominator == 0 or after.total.denominator == 0)
-  claim if fails :no_denominator(group) {
-    before.counts(group).lacks_denominator() or after.counts(group).lacks_denominator()
+  claim succeeds == can_be_compared(before, after)
+  claim if fails reason { reason.is_true_of(before, after) }
+  claim if succeeds {
+    are_rates_of(before, after, result.before, result.after, result.difference)
   }
 
-  claim if succeeds {
-    result.before.is_ratio(before.total.numerator, before.total.denominator)
-      and result.after.is_ratio(after.total.numerator, after.total.denominator)
-      and result.difference.is_ratio(totals.effect_on(totals), totals.scale())
-  }
-
-  // Each group that either side has is listed once, with its own counts.
-  claim if succeeds {
-    every group: Group {
-      result.groups.count(change => change.group == group)
-        == if before.groups.has(group) or after.groups.has(group) { 1 } else { 0 }
-    }
-  }
-
-  claim if succeeds {
-    every change in result.groups {
-      change.before == before.counts(change.group) and change.after == after.counts(change.group)
-    }
-  }
-
-  // Its parts are Kitagawa's, and the claims on Comparison say that they add up to `within` and
-  // `mix`.
-  claim if succeeds {
-    every change in result.groups {
-      Parts { within: change.within, mix: change.mix }.follow_kitagawa(
-        sides_of(change.group, before, after),
-        totals,
-      )
-    }
-  }
+  // Each group is listed once, with its own counts and Kitagawa's parts. The claims on Comparison
+  // say that those add up to `within` and `mix`.
+  claim if succeeds { are_rows_of(result.groups, before, after) }
 
   // Neither kind of change is mistaken for the other.
   claim if succeeds and (every group: Group { sides_of(group, before, after).keeps_rate() }) {
@@ -115,68 +86,69 @@ pub fn compare<Group: Key + Copy + Owned>(
   }
 
   // The flag is raised for every reversal, and for nothing else.
-  claim if succeeds {
-    result.is_reversal
-      == (falls_while_groups_rise(before, after) or falls_while_groups_rise(after, before))
-  }
+  claim if succeeds { result.is_reversal == reverses(before, after) }
 
   // So a flagged comparison never says that the groups went the total's way.
   claim if succeeds and result.is_reversal {
     result.difference.top() != 0 and result.within.top() * result.difference.top() <= 0
   }
 
-  rate_before = before.value() else fail :undefined
-  rate_after = after.value() else fail :undefined
-  total = Sides { before: before.total, after: after.total }
-  pairs = pair_up(before, after)
-  groups = group_changes(pairs, total)
-
-  // The list has each group once, so the groups' effects add up to the whole difference.
-  prove every i, change in groups { change.sides() == pairs.values()[i] }
-  prove every i, change in groups { change.sides() == sides_of(pairs.keys()[i], before, after) }
-  prove total.is_pool_of(groups.map(change => change.sides()))
-  prove every group: Group {
-    groups.count(change => change.group == group) == if pairs.has(group) { 1 } else { 0 }
-  } by {
-    row_count(groups, pairs, group)
-  }
-
-  parts = summed_parts(groups)
-  difference = split.effect(total, total)
-  proof groups_make_the_difference(
-    groups,
-    total,
-    difference,
-    parts.within.value(),
-    parts.mix.value(),
-  )
-  proof parts_keep_signs(groups, parts)
-  proof within_opposes_reversal(groups, total, difference, parts)
-  proof pairs_show_reversal(before, after, pairs)
+  basis = basis_of(before, after)
+  parts = summed_parts(basis.changes)
+  proof parts_explain_the_difference(basis, parts)
   Comparison {
-    before: rate_before,
-    after: rate_after,
-    difference,
+    before: take basis.before,
+    after: take basis.after,
+    difference: take basis.difference,
     within: parts.within,
     mix: parts.mix,
-    is_reversal: split.is_reversal(pairs.values(), total),
-    groups,
+    is_reversal: basis.is_reversal,
+    groups: take basis.changes,
   }
 }
 
-// Asking the paired groups about a reversal is as good as asking every possible group.
-proof fn pairs_show_reversal<Group: Key + Copy + Owned>(
-  before: Rate<Group>,
-  after: Rate<Group>,
-  pairs: Map<Group, Sides>,
-) {
-  require every group: Group {
-    pairs.has(group) == (before.groups.has(group) or after.groups.has(group))
+// All that the three kinds of comparison share. They differ in how they add up the changes:
+// `compare` all at once, `compare_short` in two lots, and `break_down` section by section. That
+// takes most of the time, so `within` and `mix` aren't worked out here as well.
+type Basis<Group: Owned> {
+  totals: Sides,
+  before: Fraction,
+  after: Fraction,
+  difference: Fraction,
+  is_reversal: Bool,
+  changes: List<GroupChange<Group>>,
+}
+
+// Every refusal of a comparison comes from here.
+fn basis_of<Group: Key + Copy + Owned>(before: Rate<Group>, after: Rate<Group>) -> Basis<Group>
+    fails CompareError<Group> {
+  claim succeeds == can_be_compared(before, after)
+  claim if fails reason { reason.is_true_of(before, after) }
+  claim if succeeds {
+    are_rates_of(before, after, result.before, result.after, result.difference)
   }
 
-  require every group, sides in pairs { sides == sides_of(group, before, after) }
-  claim Sides { before: before.total, after: after.total }.goes_against(pairs.values())
-    == (falls_while_groups_rise(before, after) or falls_while_groups_rise(after, before))
+  claim if succeeds { are_rows_of(result.changes, before, after) }
+  claim if succeeds { result.is_reversal == reverses(before, after) }
+  claim if succeeds {
+    result.totals == totals_of(before, after) and result.is_consistent()
+  }
+
+  rate_before = before.value() else fail :undefined
+  rate_after = after.value() else fail :undefined
+  totals = Sides { before: before.total, after: after.total }
+  pairs = pair_up(before, after)
+  changes = group_changes(pairs, totals)
+  proof pairs_make_the_rows(before, after, pairs, changes)
+  proof pairs_show_reversal(before, after, pairs)
+  Basis {
+    totals,
+    before: rate_before,
+    after: rate_after,
+    difference: split.effect(totals, totals),
+    is_reversal: split.is_reversal(pairs.values(), totals),
+    changes,
+  }
 }
 
 // Returns the counts on both sides, for each group that either side has.
@@ -184,12 +156,8 @@ fn pair_up<Group: Key + Copy + Owned>(
   before: Rate<Group>,
   after: Rate<Group>,
 ) -> Map<Group, Sides> {
-  claim every group: Group {
-    result.has(group) == (before.groups.has(group) or after.groups.has(group))
-  }
-
-  claim every group, sides in result { sides == sides_of(group, before, after) }
-  claim Sides { before: before.total, after: after.total }.is_pool_of(result.values())
+  claim are_pairs_of(result, before, after)
+  claim totals_of(before, after).is_pool_of(result.values())
 
   var pairs = Map<Group, Sides>()
   for group, counts in before.groups {
@@ -287,6 +255,72 @@ spec fn sides_of<Group: Key + Copy + Owned>(
   after: Rate<Group>,
 ) -> Sides {
   Sides { before: before.counts(group), after: after.counts(group) }
+}
+
+spec fn totals_of<Group: Key + Copy + Owned>(before: Rate<Group>, after: Rate<Group>) -> Sides {
+  Sides { before: before.total, after: after.total }
+}
+
+spec fn can_be_compared<Group: Key + Copy + Owned>(
+  before: Rate<Group>,
+  after: Rate<Group>,
+) -> Bool {
+  totals_of(before, after).has_both_rates()
+    and every group: Group { sides_of(group, before, after).can_be_split() }
+}
+
+// Whether the reason is true. An undefined total is given before any group that's at fault.
+spec fn CompareError.is_true_of<Group: Key + Copy + Owned>(
+  self,
+  before: Rate<Group>,
+  after: Rate<Group>,
+) -> Bool {
+  is_undefined = before.total.denominator == 0 or after.total.denominator == 0
+  match self {
+    :undefined => is_undefined
+    :no_denominator(group) => not is_undefined
+      and (before.counts(group).lacks_denominator() or after.counts(group).lacks_denominator())
+  }
+}
+
+// Whether the three fractions are the two overall rates and their difference.
+spec fn are_rates_of<Group: Key + Copy + Owned>(
+  before: Rate<Group>,
+  after: Rate<Group>,
+  from: Fraction,
+  to: Fraction,
+  difference: Fraction,
+) -> Bool {
+  totals = totals_of(before, after)
+  from.is_ratio(before.total.numerator, before.total.denominator)
+    and to.is_ratio(after.total.numerator, after.total.denominator)
+    and difference.is_ratio(totals.effect_on(totals), totals.scale())
+}
+
+// Whether each group that either side has is listed once, with its own counts and Kitagawa's parts.
+spec fn are_rows_of<Group: Key + Copy + Owned>(
+  changes: [GroupChange<Group>],
+  before: Rate<Group>,
+  after: Rate<Group>,
+) -> Bool {
+  (every group: Group {
+    changes.count(change => change.group == group)
+      == if before.groups.has(group) or after.groups.has(group) { 1 } else { 0 }
+  })
+    and (every change in changes {
+      change.before == before.counts(change.group) and change.after == after.counts(change.group)
+    })
+    and every change in changes {
+      Parts { within: change.within, mix: change.mix }.follow_kitagawa(
+        sides_of(change.group, before, after),
+        totals_of(before, after),
+      )
+    }
+}
+
+// Whether the total moves one way, and every group the other.
+spec fn reverses<Group: Key + Copy + Owned>(before: Rate<Group>, after: Rate<Group>) -> Bool {
+  falls_while_groups_rise(before, after) or falls_while_groups_rise(after, before)
 }
 
 // Whether the total falls, though some group rises and so does every group that has both rates.

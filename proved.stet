@@ -88,6 +88,7 @@ pub fn breakdown_equals_comparison(
   mix = change.inside.add(change.between)
   proof if big_gcd_is_right() {
     fraction.equals_by_value(change.within, plain.within)
+    prove plain.mix.value().equals(change.inside.value().plus(change.between.value()))
     fraction.sums_are_equal(mix, plain.mix, change.inside, change.between)
   }
 

@@ -36,24 +36,16 @@ pub fn compare_short<Group: Key + Copy + Owned>(
   after: Rate<Group>,
   size: Int,
 ) -> ShortComparison<Group> fails CompareError<Group> {
-  spec totals = Sides { before: before.total, after: after.total }
-
   claim never panics except [fraction.wrong_gcd, "deep recursion"]
-  claim succeeds
-    == (totals.has_both_rates()
-      and every group: Group { sides_of(group, before, after).can_be_split() })
+  claim succeeds == can_be_compared(before, after)
+  claim if fails reason { reason.is_true_of(before, after) }
   claim if fails reason and compare(before, after) fails plain { reason == plain }
   claim if succeeds {
-    result.before.is_ratio(before.total.numerator, before.total.denominator)
-      and result.after.is_ratio(after.total.numerator, after.total.denominator)
-      and result.difference.is_ratio(totals.effect_on(totals), totals.scale())
+    are_rates_of(before, after, result.before, result.after, result.difference)
   }
 
   // Sharing a row neither hides a reversal nor makes one up.
-  claim if succeeds {
-    result.is_reversal
-      == (falls_while_groups_rise(before, after) or falls_while_groups_rise(after, before))
-  }
+  claim if succeeds { result.is_reversal == reverses(before, after) }
 
   // The rows are the plain comparison's, with just the small ones combined.
   claim if succeeds and compare(before, after) returns plain {
@@ -69,7 +61,7 @@ pub fn compare_short<Group: Key + Copy + Owned>(
     }
   }
 
-  claim if succeeds { result.counts_add_up_to(totals) }
+  claim if succeeds { result.counts_add_up_to(totals_of(before, after)) }
 
   // The rows' parts add up, and to the same totals whatever the size.
   claim if succeeds { result.adds_up() }
@@ -81,74 +73,25 @@ pub fn compare_short<Group: Key + Copy + Owned>(
   // The other row doesn't mistake either kind of change for the other.
   claim if succeeds and result.other is some(row) { row.keeps_parts_apart(before, after) }
 
-  rate_before = before.value() else fail :undefined
-  rate_after = after.value() else fail :undefined
-  total = Sides { before: before.total, after: after.total }
-  pairs = pair_up(before, after)
-  changes = group_changes(pairs, total)
-  groups = changes.filter(change => not change.is_small(size))
-  small = changes.filter(change => change.is_small(size))
-
-  prove if compare(before, after) returns plain { identical(plain.groups, changes) }
-  prove every i, change in changes { change.sides() == pairs.values()[i] }
-  prove every i, change in changes { change.sides() == sides_of(pairs.keys()[i], before, after) }
-  prove total.is_pool_of(changes.map(change => change.sides()))
-  proof pairs_show_reversal(before, after, pairs)
-  proof counts_divide(changes, size, total)
-  prove every group: Group {
-    groups.count(change => change.group == group)
-        + small.map(change => change.group).count(held => held == group)
-      == if pairs.has(group) { 1 } else { 0 }
-  } by {
-    groups_divide(changes, size, pairs, group)
-  }
+  basis = basis_of(before, after)
+  groups = basis.changes.filter(change => not change.is_small(size))
+  small = basis.changes.filter(change => change.is_small(size))
+  proof counts_divide(basis.changes, size, basis.totals)
+  proof groups_divide(basis.changes, size)
 
   // Adding up takes most of the time. Calling `compare` would add the small groups up twice.
-  small_parts = summed_parts(small)
-  kept_parts = summed_parts(groups)
+  (kept_parts, small_parts) = (summed_parts(groups), summed_parts(small))
   parts = kept_parts.add(small_parts)
   other = other_row(small, small_parts)
-  difference = split.effect(total, total)
-  proof {
-    parts_divide(
-      changes,
-      size,
-      change => change.within.value(),
-      kept_parts.within,
-      small_parts.within,
-      parts.within,
-    )
-    parts_divide(
-      changes,
-      size,
-      change => change.mix.value(),
-      kept_parts.mix,
-      small_parts.mix,
-      parts.mix,
-    )
-    if other is some(row) { parts_stay_apart(row, small, before, after) }
-    groups_make_the_difference(changes, total, difference, parts.within.value(), parts.mix.value())
-    if compare(before, after) returns plain {
-      rationals.equals_chain(
-        parts.within.value(),
-        sum_of(changes, change => change.within.value()),
-        plain.within.value(),
-      )
-      rationals.equals_chain(
-        parts.mix.value(),
-        sum_of(changes, change => change.mix.value()),
-        plain.mix.value(),
-      )
-    }
-  }
-
+  proof subtotals_make_the_totals(before, after, basis, size, kept_parts, small_parts, parts)
+  proof if other is some(row) { parts_stay_apart(row, small, before, after) }
   ShortComparison {
-    before: rate_before,
-    after: rate_after,
-    difference,
+    before: take basis.before,
+    after: take basis.after,
+    difference: take basis.difference,
     within: parts.within,
     mix: parts.mix,
-    is_reversal: split.is_reversal(pairs.values(), total),
+    is_reversal: basis.is_reversal,
     groups,
     other,
   }
@@ -213,7 +156,7 @@ spec fn OtherRow.keeps_parts_apart<Group: Key + Copy + Owned>(
   before: Rate<Group>,
   after: Rate<Group>,
 ) -> Bool {
-  total = Sides { before: before.total, after: after.total }
+  total = totals_of(before, after)
   keep_rates = every group in @groups { sides_of(group, before, after).keeps_rate() }
   keep_shares = every group in @groups { sides_of(group, before, after).keeps_share_of(total) }
   (if keep_rates { @within.top() == 0 }) and (if keep_shares { @mix.top() == 0 })

@@ -2,6 +2,42 @@
 
 part of rates
 
+// The sections' three sums add up to the difference, and agree with the plain comparison's two.
+proof fn sections_make_the_totals<Group: Key + Copy + Owned, Section: Key + Copy + Owned>(
+  before: Rate<Group>,
+  after: Rate<Group>,
+  basis: Basis<Group>,
+  sections: [SectionChange<Group, Section>],
+  section_of: fn(Group) -> Section,
+  within: Fraction,
+  inside: Fraction,
+  between: Fraction,
+) {
+  spec mix = inside.value().plus(between.value())
+
+  require basis_of(before, after) returns same and identical(same, basis)
+  require are_sections_of(sections, basis.changes, section_of)
+  require every listed in sections { listed.follows_from_groups(basis.totals) }
+  require within.value().equals(sum_of(sections, listed => listed.within.value()))
+  require inside.value().equals(sum_of(sections, listed => listed.inside.value()))
+  require between.value().equals(sum_of(sections, listed => listed.between.value()))
+
+  claim basis.difference.value().equals(within.value().plus(mix))
+  claim if compare(before, after) returns plain { plain.agrees_with(basis, within.value(), mix) }
+
+  totals_agree(
+    sections,
+    basis.changes,
+    basis.totals,
+    section_of,
+    within.value(),
+    inside.value(),
+    between.value(),
+  )
+  groups_make_the_difference(basis, within.value(), mix)
+  sums_agree_with_plain(before, after, basis, within.value(), mix)
+}
+
 // The sections' withins add up to the groups', and their insides and betweens to the groups' mix.
 proof fn totals_agree<Group: Key + Copy + Owned, Section: Key + Copy + Owned>(
   sections: [SectionChange<Group, Section>],
@@ -294,12 +330,6 @@ proof fn parts_regroup<Group: Copy + Owned, Section: Copy + Owned>(
     prove sum_of(parts, cause => cause.amount.value())
       == sum_of(parts[..parts.size - 1], cause => cause.amount.value()).plus(last.inside.value())
   }
-}
-
-// Whether the groups' parts are Kitagawa's.
-spec fn are_split_from<Group: Owned>(changes: [GroupChange<Group>], total: Sides) -> Bool {
-  total.has_both_rates()
-    and every change in changes { change.parts().follow_kitagawa(change.sides(), total) }
 }
 
 spec fn SectionChange.has_subtotals_of(self, changes: [GroupChange<Group>], total: Sides) -> Bool {

@@ -20,27 +20,69 @@ proof fn counts_divide<Group: Owned>(changes: [GroupChange<Group>], size: Int, t
   claim split.can_be_pooled(small)
 }
 
-// They list each group as often as the plain comparison does, which is once.
-proof fn groups_divide<Group: Key + Copy + Owned>(
-  changes: [GroupChange<Group>],
-  size: Int,
-  pairs: Map<Group, Sides>,
-  group: Group,
-) {
+// They list each group as often as the plain comparison does.
+proof fn groups_divide<Group: Key + Copy + Owned>(changes: [GroupChange<Group>], size: Int) {
   spec kept = changes.filter(change => not change.is_small(size))
   spec small = changes.filter(change => change.is_small(size)).map(change => change.group)
 
-  require changes.map(change => change.group) == pairs.keys()
+  claim every group: Group {
+    kept.count(change => change.group == group) + small.count(held => held == group)
+      == changes.count(change => change.group == group)
+  } by {
+    prove small.count(held => held == group)
+      == changes.filter(change => change.is_small(size)).count(change => change.group == group)
+  }
+}
 
-  claim kept.count(change => change.group == group) + small.count(held => held == group)
-    == if pairs.has(group) { 1 } else { 0 }
+// The two subtotals add up to the plain comparison's parts, and so to the difference.
+proof fn subtotals_make_the_totals<Group: Key + Copy + Owned>(
+  before: Rate<Group>,
+  after: Rate<Group>,
+  basis: Basis<Group>,
+  size: Int,
+  kept_parts: Parts,
+  small_parts: Parts,
+  parts: Parts,
+) {
+  spec kept = basis.changes.filter(change => not change.is_small(size))
+  spec small = basis.changes.filter(change => change.is_small(size))
 
-  prove small.count(held => held == group)
-    == changes.filter(change => change.is_small(size)).count(change => change.group == group)
-  prove kept.count(change => change.group == group)
-      + changes.filter(change => change.is_small(size)).count(change => change.group == group)
-    == changes.count(change => change.group == group)
-  row_count(changes, pairs, group)
+  require basis_of(before, after) returns same and identical(same, basis)
+  require are_sums_of(kept_parts, kept), are_sums_of(small_parts, small)
+  require parts.within.is_sum_of(kept_parts.within, small_parts.within)
+  require parts.mix.is_sum_of(kept_parts.mix, small_parts.mix)
+
+  claim basis.difference.value().equals(parts.within.value().plus(parts.mix.value()))
+  claim parts.within.value().equals(
+    sum_of(kept, change => change.within.value())
+      .plus(if small.size == 0 { whole(0) } else { small_parts.within.value() })
+  )
+  claim parts.mix.value().equals(
+    sum_of(kept, change => change.mix.value())
+      .plus(if small.size == 0 { whole(0) } else { small_parts.mix.value() })
+  )
+  claim if compare(before, after) returns plain {
+    plain.agrees_with(basis, parts.within.value(), parts.mix.value())
+  }
+
+  parts_divide(
+    basis.changes,
+    size,
+    change => change.within.value(),
+    kept_parts.within,
+    small_parts.within,
+    parts.within,
+  )
+  parts_divide(
+    basis.changes,
+    size,
+    change => change.mix.value(),
+    kept_parts.mix,
+    small_parts.mix,
+    parts.mix,
+  )
+  groups_make_the_difference(basis, parts.within.value(), parts.mix.value())
+  sums_agree_with_plain(before, after, basis, parts.within.value(), parts.mix.value())
 }
 
 // The subtotals of the small groups and of the rest add up to the total.
@@ -84,7 +126,7 @@ proof fn parts_stay_apart<Group: Key + Copy + Owned>(
   before: Rate<Group>,
   after: Rate<Group>,
 ) {
-  spec total = Sides { before: before.total, after: after.total }
+  spec total = totals_of(before, after)
 
   require combines(row, small)
   require every change in small { change.sides() == sides_of(change.group, before, after) }
