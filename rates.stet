@@ -182,15 +182,15 @@ pub fn pool<Group: Key + Copy + Owned>(rates: [Rate<Group>]) -> Rate<Group> fail
 // undoes `plus`. It goes through every group, so use `take_away` for a running total.
 pub fn Rate.minus(self, subgroup: Rate<Group>) -> Rate<Group> fails NotASubgroup<Group> {
   claim never panics
-  claim succeeds == every group, counts in subgroup.groups { @counts(group).covers(counts) }
+  claim succeeds == @covers(subgroup)
   claim if fails NotASubgroup { group } { not @counts(group).covers(subgroup.counts(group)) }
-  claim if succeeds {
-    every group: Group {
-      @counts(group).is_sum_of(result.counts(group), subgroup.counts(group))
-    }
-  }
+  claim if succeeds { @is_made_of(result, subgroup) }
 
   @check_covers(subgroup)
+
+  // This only copies the groups that are left. Calling `take_away` on a copy would also copy those
+  // that are emptied, and then drop them, which is slower when that's most of them. And `take_away`
+  // can't call this, since it mustn't go through the whole rate.
   var groups = Map<Group, Counts>(), total = @total
   for group, counts in @groups {
     spec done = @groups.values()[..@groups.size - _rest.size()]
@@ -208,9 +208,7 @@ pub fn Rate.minus(self, subgroup: Rate<Group>) -> Rate<Group> fails NotASubgroup
       }
     }
 
-    taken = subgroup.counts(group)
-    left = less(counts, taken, group)
-    total = less(total, taken, group)
+    left = deduct(group, counts, subgroup.counts(group), edit total)
     if not left.is_zero() { groups.set(group, left) }
   }
 
@@ -222,15 +220,9 @@ pub fn Rate.minus(self, subgroup: Rate<Group>) -> Rate<Group> fails NotASubgroup
 // those while keeping the order takes one pass over all the groups.
 pub fn Rate.take_away(edit self, subgroup: Rate<Group>) fails NotASubgroup<Group> {
   claim never panics
-  claim succeeds
-    == every group, counts in subgroup.groups { (old self).counts(group).covers(counts) }
+  claim succeeds == (old self).covers(subgroup)
   claim if fails NotASubgroup { group } { not @counts(group).covers(subgroup.counts(group)) }
-  claim if fails { identical(self, old self) }
-  claim if succeeds {
-    every group: Group {
-      (old self).counts(group).is_sum_of(@counts(group), subgroup.counts(group))
-    }
-  }
+  claim if succeeds { (old self).is_made_of(self, subgroup) } else { identical(self, old self) }
 
   @check_covers(subgroup)
   var is_any_emptied = false
@@ -245,8 +237,7 @@ pub fn Rate.take_away(edit self, subgroup: Rate<Group>) fails NotASubgroup<Group
       )
     }
 
-    left = less(@groups.get(group) else counting.zero, taken, group)
-    @total = less(@total, taken, group)
+    left = deduct(group, @groups.get(group) else counting.zero, taken, edit @total)
     @groups.set(group, left)
     if left.is_zero() { is_any_emptied = true }
   }
@@ -256,17 +247,29 @@ pub fn Rate.take_away(edit self, subgroup: Rate<Group>) fails NotASubgroup<Group
 
 // Fails at the subgroup's first group that has more than this rate does.
 fn Rate.check_covers(self, subgroup: Rate<Group>) fails NotASubgroup<Group> {
-  claim succeeds == every group, counts in subgroup.groups { @counts(group).covers(counts) }
+  claim succeeds == @covers(subgroup)
   claim if fails NotASubgroup { group } { not @counts(group).covers(subgroup.counts(group)) }
 
-  for group, taken in subgroup.groups { _ = less(@counts(group), taken, group) }
+  for group, taken in subgroup.groups {
+    held = @counts(group)
+    if taken.numerator > held.numerator or taken.denominator > held.denominator {
+      fail NotASubgroup { group }
+    }
+  }
 }
 
-// Subtracts what a subgroup has in one group. Its callers are proved not to fail once they're past
-// `check_covers`. A panic there would get them rejected by a library that says `must not panic`.
-fn less<Group: Copy + Owned>(counts: Counts, taken: Counts, group: Group) -> Counts
-    fails NotASubgroup<Group> {
-  counts.minus(taken) else fail NotASubgroup { group }
+// Takes one group's part of a subgroup out of the total, and returns what that group has left.
+//
+// Its callers are proved not to fail once they're past `check_covers`. It fails and doesn't panic,
+// since a panic would get them rejected by a library that says `must not panic`.
+fn deduct<Group: Copy + Owned>(
+  group: Group,
+  held: Counts,
+  taken: Counts,
+  edit total: Counts,
+) -> Counts fails NotASubgroup<Group> {
+  total = total.minus(taken) else fail NotASubgroup { group }
+  held.minus(taken) else fail NotASubgroup { group }
 }
 
 // Keeps only the groups that pass a test.
@@ -287,7 +290,7 @@ pub fn Rate.filter(self, keep: pure fn(Group) -> Bool) -> Rate<Group> {
         == if keep(key) and not _rest.has(key) { @counts(key) } else { counting.zero }
     }
 
-    if keep(group) { kept.add_share(group, counts) }
+    if keep(group) { kept.add_known_to_fit(group, counts) }
   }
 
   kept
@@ -319,15 +322,16 @@ pub fn Rate.regroup<Group: Key + Copy + Owned, Coarser: Key + Copy + Owned>(
     invariant regrouped.total.denominator == done.sum(entry => entry.value.denominator)
     invariant regrouped.is_merger_of(done, coarser)
 
-    regrouped.add_share(coarser(group), counts)
+    regrouped.add_known_to_fit(coarser(group), counts)
   }
 
   regrouped
 }
 
-// Adds counts to a rate whose final total is known to fit, so they can't be too large. A library
-// that says `must not panic` may be rejected for this panic, so a call that can fail uses `add`.
-fn Rate.add_share(edit self, group: Group, counts: Counts) {
+// Adds counts that are part of another rate, whose total fits, so they can't be too large. A
+// library that says `must not panic` may be rejected for this panic, so a call that can fail uses
+// `add`.
+fn Rate.add_known_to_fit(edit self, group: Group, counts: Counts) {
   @add(group, counts.numerator, counts.denominator) catch _ {
     panic("a rate's parts fit, since its total does")
   }
@@ -352,8 +356,17 @@ pub fn Rate.value(self) -> Fraction? {
 
 // Whether this rate's counts are exactly those of a and b together.
 pub spec fn Rate.is_pool_of(self, a: Rate<Group>, b: Rate<Group>) -> Bool {
-  @total.is_sum_of(a.total, b.total)
-    and every group: Group { @counts(group).is_sum_of(a.counts(group), b.counts(group)) }
+  @total.is_sum_of(a.total, b.total) and @is_made_of(a, b)
+}
+
+// Whether that holds of each group.
+spec fn Rate.is_made_of(self, a: Rate<Group>, b: Rate<Group>) -> Bool {
+  every group: Group { @counts(group).is_sum_of(a.counts(group), b.counts(group)) }
+}
+
+// Whether this rate has at least the subgroup's counts in every group.
+spec fn Rate.covers(self, subgroup: Rate<Group>) -> Bool {
+  every group, counts in subgroup.groups { @counts(group).covers(counts) }
 }
 
 // Whether each of this rate's groups has the sum of the counts of the finer groups that it stands
