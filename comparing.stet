@@ -145,7 +145,7 @@ fn basis_of<Group: Key + Copy + Owned>(before: Rate<Group>, after: Rate<Group>) 
     totals,
     before: rate_before,
     after: rate_after,
-    difference: split.effect(totals, totals),
+    difference: split.difference(totals),
     is_reversal: split.is_reversal(pairs.values(), totals),
     changes,
   }

@@ -118,8 +118,7 @@ fn change(rate: Sides) -> Fraction? {
   claim if result is some(amount) { amount.value().equals(rate_of(rate).change()) }
   claim if result is some(amount) and rate.keeps_rate() { amount.top() == 0 }
 
-  both = try filled(rate)
-  split.effect(both, both)
+  split.difference(try filled(rate))
 }
 
 // A rate that's undefined on one side takes the other side's value. One that's undefined on both

@@ -60,14 +60,23 @@ pub fn group_parts(group: Sides, total: Sides) -> Parts {
   parts
 }
 
-// Returns how far a group moves the total rate. The total's own effect is the whole difference.
-pub fn effect(group: Sides, total: Sides) -> Fraction {
+// Returns how far a group moves the total rate.
+fn effect(group: Sides, total: Sides) -> Fraction {
   require total.has_both_rates()
   claim result.is_ratio(group.effect_on(total), total.scale())
 
   gained = product(group.after.numerator, total.before.denominator)
   lost = product(group.before.numerator, total.after.denominator)
   fraction.reduced(gained.sub(lost), product(total.before.denominator, total.after.denominator))
+}
+
+// Returns the rate after, less the rate before. A group's effect is the change in the ratio of its
+// numerator to the total's denominator. If the group is its own total, that ratio is its rate.
+pub fn difference(rate: Sides) -> Fraction {
+  require rate.has_both_rates()
+  claim result.is_ratio(rate.effect_on(rate), rate.scale())
+
+  effect(rate, rate)
 }
 
 // Whether every group that has both rates moves one way, and their total moves the other.
