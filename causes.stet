@@ -47,20 +47,24 @@ fn largest_first<Group: Copy + Owned, Section: Copy + Owned>(
 
   spec unsorted = sized
   prove identical(sized.map(each => each.cause), causes)
-  sized.sort_with((a, b) => a.is_larger_than(b))
+  sized.sort_with((a, b) => a.ranks_above(b))
   proof permutation_map(sized, unsorted, each => each.cause)
   sized.map(each => each.cause)
 }
 
 type SizedCause<Group: Owned, Section: Owned> { cause: Cause<Group, Section>, size: big.Nat }
-  claim @size.value() == @cause.amount.value().units(1 << 128)
+  claim @size.value() == @cause.amount.value().units(1 << fraction.rough_places)
 
-fn SizedCause.is_larger_than(self, other: SizedCause<Group, Section>) -> Bool {
+fn SizedCause.ranks_above(self, other: SizedCause<Group, Section>) -> Bool {
   claim result == @cause.outweighs(other.cause)
 
-  proof rationals.units_keep_order(@cause.amount.value(), other.cause.amount.value(), 1 << 128)
+  proof rationals.units_keep_order(
+    @cause.amount.value(),
+    other.cause.amount.value(),
+    1 << fraction.rough_places,
+  )
   order = @size.compare(other.size)
-  order > 0 or (order == 0 and @cause.amount.is_larger_than(other.cause.amount))
+  order > 0 or (order == 0 and @cause.amount.is_further_from_zero_than(other.cause.amount))
 }
 
 // Lists the section's between, and then each group's within and inside.

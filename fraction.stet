@@ -261,20 +261,24 @@ pub fn Fraction.compare(self, other: Fraction) -> Int {
   @numerator.mul(other.denominator).compare(other.numerator.mul(@denominator))
 }
 
-// Whether this fraction is further from 0 than the other.
-internal fn Fraction.is_larger_than(self, other: Fraction) -> Bool {
+internal fn Fraction.is_further_from_zero_than(self, other: Fraction) -> Bool {
   claim result == @value().outweighs(other.value())
 
   own = @numerator.magnitude.mul(other.denominator.magnitude)
   own.compare(other.numerator.magnitude.mul(@denominator.magnitude)) > 0
 }
 
-// Returns the distance from 0 in whole units of 2^-128. It's short, even if the fraction's terms
-// are long.
-internal fn Fraction.rough_size(self) -> big.Nat {
-  claim result.value() == @value().units(1 << 128)
+// How many binary places a rough size keeps. A total has up to 63 bits, so a difference between two
+// rates can be nearly as small as 2^-126, and this is the fewest whole words that tell that from 0.
+// It only affects speed, since fractions whose rough sizes tie have to be compared exactly.
+internal const rough_places = 128
 
-  units = @numerator.magnitude.shl(128).div_rem(@denominator.magnitude)
+// Returns the distance from 0, rounded down to `rough_places` and written without the point. It's
+// short, even if the fraction's terms are long.
+internal fn Fraction.rough_size(self) -> big.Nat {
+  claim result.value() == @value().units(1 << rough_places)
+
+  units = @numerator.magnitude.shl(rough_places).div_rem(@denominator.magnitude)
     else panic("a denominator isn't zero")
   units.quotient
 }
