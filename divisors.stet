@@ -1,7 +1,7 @@
 // What lowest terms are, and why a number can only be written in them in one way. Only claims use
 // this module.
 
-import big { Nat, division_is_unique, multiply_both_sides }
+import big { Nat, division_is_unique }
 
 // Whether big's gcd gives the right answers. big only tests that, as divisors.tests does, so each
 // claim that needs it has it as a condition.

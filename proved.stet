@@ -4,22 +4,16 @@ import ./fraction
 import ./rates { Rate }
 import ./rationals { Rational }
 
-// Pooling the same rates in another order gives the same counts, or fails just the same.
-pub fn pooling_ignores_order(a: [Rate<Text>], b: [Rate<Text>], group: Text) -> Bool {
+// Pooling the same rates in another order fails just the same, or gives a pool that's `==`, though
+// it may list its groups in another order.
+pub fn pooling_ignores_order(a: [Rate<Text>], b: [Rate<Text>]) -> Bool {
   claim if is_permutation(a, b) { result }
 
-  pooled_counts(a, group) == pooled_counts(b, group)
+  pooled(a) == pooled(b)
 }
 
-fn pooled_counts(all: [Rate<Text>], group: Text) -> (rates.Counts, rates.Counts)? {
-  pooled = rates.pool(all) catch _ { return none }
-  (pooled.counts(group), pooled.total)
-}
-
-// The two pools are `==` as well, though they may list their groups in different orders.
-pub proof fn pools_are_equal(a: [Rate<Text>], b: [Rate<Text>]) {
-  require is_permutation(a, b)
-  claim if rates.pool(a) returns one and rates.pool(b) returns other { one == other }
+fn pooled(all: [Rate<Text>]) -> Rate<Text>? {
+  rates.pool(all) catch _ { return none }
 }
 
 // The check that a user writes, with `==`, holds of every comparison.
