@@ -7,17 +7,28 @@ import rates { Fraction, Rate }
 // A group, a numerator and a denominator.
 type Row = (Int, Int, Int)
 
-// With three groups and small counts, ties, zeros and shared groups are all common.
-type Group = a | b | c
-type Small = Int where 0 <= it <= 12
-type SmallRow = (Group, Small, Small)
+type UpTo<most> = Int where 0 <= it <= most
+type DrawnRow<last_group, most> = (UpTo<last_group>, UpTo<most>, UpTo<most>)
 
-fn widened(rows: [SmallRow]) -> List<Row> { rows.map(row => (Int(row.0), Int(row.1), Int(row.2))) }
+// With three groups and small counts, ties, zeros and shared groups are all common.
+type Group = UpTo<2>
+type Small = UpTo<12>
+type SmallRow = DrawnRow<2, 12>
+
+// Five groups can make two sections that each have a mix of their own.
+type SectionRow = DrawnRow<4, 12>
+
+// With counts this small, a group is often emptied.
+type TinyRow = DrawnRow<4, 2>
+
+fn widened<last_group, most>(rows: [DrawnRow<last_group, most>]) -> List<Row> {
+  rows.map(row => (Int(row.0), Int(row.1), Int(row.2)))
+}
 
 // The model has its own fractions, which it never reduces.
 data Exactly { top: Integer, bottom: Integer }
 
-fn over(top: Int, bottom: Int) -> Exactly {
+fn exactly(top: Int, bottom: Int) -> Exactly {
   Exactly { top: Integer.from_int(top), bottom: Integer.from_int(bottom) }
 }
 
@@ -32,8 +43,8 @@ fn Exactly.times(self, other: Exactly) -> Exactly {
   Exactly { top: @top.mul(other.top), bottom: @bottom.mul(other.bottom) }
 }
 
-fn Exactly.minus(self, other: Exactly) -> Exactly { @plus(other.times(over(-1, 1))) }
-fn mean(x: Exactly, y: Exactly) -> Exactly { x.plus(y).times(over(1, 2)) }
+fn Exactly.minus(self, other: Exactly) -> Exactly { @plus(other.times(exactly(-1, 1))) }
+fn mean(x: Exactly, y: Exactly) -> Exactly { x.plus(y).times(exactly(1, 2)) }
 
 fn Exactly.matches(self, actual: Fraction) -> Bool {
   not @bottom.is_zero() and @top.mul(actual.denominator) == actual.numerator.mul(@bottom)
@@ -47,11 +58,13 @@ fn size(rows: [Row]) -> Int { rows.sum(row => Int(row.2)) }
 // The groups that have any counts, in the order that they were first counted.
 fn counted_groups(rows: [Row]) -> List<Int> { groups(rows.filter(row => row.1 > 0 or row.2 > 0)) }
 
-fn value(rows: [Row]) -> Exactly? {
-  if size(rows) == 0 { none } else { over(events(rows), size(rows)) }
+fn relabeled(rows: [Row], label_of: fn(Int) -> Int) -> List<Row> {
+  rows.map(row => (label_of(row.0), row.1, row.2))
 }
 
-fn share(rows: [Row], group: Int) -> Exactly { over(size(only(rows, group)), size(rows)) }
+fn value(rows: [Row]) -> Exactly? {
+  if size(rows) == 0 { none } else { exactly(events(rows), size(rows)) }
+}
 
 fn direction(before: [Row], after: [Row]) -> Int? {
   (try value(after)).minus(try value(before)).top.sign()
@@ -67,22 +80,13 @@ fn rate_of(rows: [Row]) -> Rate<Int> { Rate<Int>.of(rows) }
 // Returns whether the comparison was flagged.
 fn check_comparison(before: [Row], after: [Row]) -> Bool {
   actual = rates.compare(rate_of(before), rate_of(after))
-  var within = over(0, 1), mix = over(0, 1)
-  for group in groups(before + after) {
-    // A group with a rate on one side alone is taken to have kept it.
-    rate_before = (value(only(before, group)) else value(only(after, group))) else continue
-    rate_after = value(only(after, group)) else rate_before
-    own_within =
-      rate_after.minus(rate_before).times(mean(share(before, group), share(after, group)))
-    own_mix = share(after, group).minus(share(before, group)).times(mean(rate_before, rate_after))
-    listed = actual.groups.filter(change => change.group == group)
-    expect listed is [change] and own_within.matches(change.within) and own_mix.matches(change.mix)
-    within = within.plus(own_within)
-    mix = mix.plus(own_mix)
+  (all, order) = (Both { before, after }, counted_groups(before + after))
+  expect actual.groups.map(change => change.group) == order
+  for change in actual.groups {
+    expect all.parts_of([change.group]).matches(change.within, change.mix)
   }
 
-  expect actual.groups.map(change => change.group) == counted_groups(before + after)
-  expect within.matches(actual.within) and mix.matches(actual.mix)
+  expect all.parts_of(order).matches(actual.within, actual.mix)
   expect actual.within.add(actual.mix) == actual.difference
   expect actual.after.sub(actual.before) == actual.difference
 
@@ -113,7 +117,7 @@ fn moved(before: Exactly?, after: Exactly?) -> Move {
 }
 
 fn portion(part: [Row], whole: [Row]) -> Exactly? {
-  if size(whole) == 0 { none } else { over(size(part), size(whole)) }
+  if size(whole) == 0 { none } else { exactly(size(part), size(whole)) }
 }
 
 fn Both.rate(self) -> Move { moved(value(@before), value(@after)) }
@@ -129,12 +133,31 @@ fn Both.only(self, kept: [Int]) -> Both {
   }
 }
 
+data Parts { within: Exactly, mix: Exactly }
+
+// Adds up Kitagawa's two parts for some of the groups.
+fn Both.parts_of(self, members: [Int]) -> Parts {
+  var within = exactly(0, 1), mix = exactly(0, 1)
+  for member in members {
+    group = @only([member])
+    (rate, share) = (group.rate(), group.share_of(self))
+    within = within.plus(rate.change.times(share.mean))
+    mix = mix.plus(share.change.times(rate.mean))
+  }
+
+  Parts { within, mix }
+}
+
+fn Parts.matches(self, within: Fraction, mix: Fraction) -> Bool {
+  @within.matches(within) and @mix.matches(mix)
+}
+
 fn Both.has_counts(self, before: rates.Counts, after: rates.Counts) -> Bool {
   [before.numerator, before.denominator, after.numerator, after.denominator]
     == [events(@before), size(@before), events(@after), size(@after)]
 }
 
-fn total(amounts: [Fraction]) -> Fraction {
+fn added_up(amounts: [Fraction]) -> Fraction {
   var sum = Fraction.from_int(0)
   for amount in amounts { sum = sum.add(amount) }
   sum
@@ -146,20 +169,20 @@ fn check_section(actual: rates.SectionChange<Int, Int>, members: [Int], all: Bot
   expect section.has_counts(actual.before, actual.after)
   expect actual.is_reversal == reverses(section.before, section.after)
 
-  var typical = over(0, 1)
+  var typical = exactly(0, 1)
   for listed in actual.groups {
     group = all.only([listed.group])
     (rate, local) = (group.rate(), group.share_of(section))
     excess = rate.mean.minus(section.rate().mean)
     expect group.has_counts(listed.before, listed.after)
-    expect rate.change.times(group.share_of(all).mean).matches(listed.within)
+    expect all.parts_of([listed.group]).within.matches(listed.within)
     expect section.share_of(all).mean.times(local.change).times(excess).matches(listed.inside)
     typical = typical.plus(rate.mean.times(local.mean))
   }
 
   expect section.share_of(all).change.times(typical.minus(all.rate().mean)).matches(actual.between)
-  expect total(actual.groups.map(listed => listed.within)) == actual.within
-  expect total(actual.groups.map(listed => listed.inside)) == actual.inside
+  expect added_up(actual.groups.map(listed => listed.within)) == actual.within
+  expect added_up(actual.groups.map(listed => listed.inside)) == actual.inside
 }
 
 // Ranks the causes by putting each one in after all of those that are at least as large.
@@ -180,7 +203,7 @@ fn check_causes(actual: rates.Breakdown<Int, Int>) {
   }
 
   expect actual.causes == ranked
-  expect total(actual.causes.map(cause => cause.amount)) == actual.difference
+  expect added_up(actual.causes.map(cause => cause.amount)) == actual.difference
 }
 
 // `labels` has each group's section.
@@ -191,10 +214,8 @@ fn check_breakdown(before: [Row], after: [Row], labels: [Int]) -> rates.Breakdow
     == (plain.before, plain.after, plain.difference)
   expect actual.within == plain.within and actual.inside.add(actual.between) == plain.mix
   expect actual.is_reversal == reverses(before, after)
-  expect actual.is_merged_reversal == reverses(
-    before.map(row => (labels[row.0], row.1, row.2)),
-    after.map(row => (labels[row.0], row.1, row.2)),
-  )
+  expect actual.is_merged_reversal
+    == reverses(relabeled(before, group => labels[group]), relabeled(after, group => labels[group]))
 
   order = counted_groups(before + after)
   expect actual.sections.map(listed => listed.section)
@@ -206,9 +227,9 @@ fn check_breakdown(before: [Row], after: [Row], labels: [Int]) -> rates.Breakdow
     })
   }
 
-  expect total(actual.sections.map(listed => listed.within)) == actual.within
-  expect total(actual.sections.map(listed => listed.inside)) == actual.inside
-  expect total(actual.sections.map(listed => listed.between)) == actual.between
+  expect added_up(actual.sections.map(listed => listed.within)) == actual.within
+  expect added_up(actual.sections.map(listed => listed.inside)) == actual.inside
+  expect added_up(actual.sections.map(listed => listed.between)) == actual.between
   check_causes(actual)
 
   swapped = rates.break_down(rate_of(after), rate_of(before), group => labels[group])
@@ -239,16 +260,9 @@ fn check_short_comparison(before: [Row], after: [Row], limit: Int) {
 
   all = Both { before, after }
   expect other.groups == small and all.only(small).has_counts(other.before, other.after)
-  var within = over(0, 1), mix = over(0, 1)
-  for group in small {
-    (rate, weight) = (all.only([group]).rate(), all.only([group]).share_of(all))
-    within = within.plus(rate.change.times(weight.mean))
-    mix = mix.plus(weight.change.times(rate.mean))
-  }
-
-  expect within.matches(other.within) and mix.matches(other.mix)
-  expect total(actual.groups.map(row => row.within)).add(other.within) == actual.within
-  expect total(actual.groups.map(row => row.mix)).add(other.mix) == actual.mix
+  expect all.parts_of(small).matches(other.within, other.mix)
+  expect added_up(actual.groups.map(row => row.within)).add(other.within) == actual.within
+  expect added_up(actual.groups.map(row => row.mix)).add(other.mix) == actual.mix
 
   swapped = rates.compare_short(rate_of(after), rate_of(before), limit).other
   expect swapped is some(row) and (row.within, row.mix) == (other.within.neg(), other.mix.neg())
@@ -273,14 +287,14 @@ fn check_reweighting(rows: [Row], standard: Map<Int, Int>, doubled: Int) {
     return
   }
 
-  var expected = over(0, 1)
+  var expected = exactly(0, 1)
   for group in standard.keys().filter(each => standard[each] > 0) {
     own = value(only(rows, group)) else {
       expect rate.reweighted(standard) fails :no_rate(_)
       return
     }
 
-    expected = expected.plus(own.times(over(standard[group], population)))
+    expected = expected.plus(own.times(exactly(standard[group], population)))
   }
 
   expect expected.matches(rate.reweighted(standard))
@@ -307,15 +321,12 @@ fn has_rows(rate: Rate<Int>, rows: [Row]) -> Bool {
     and rate.total == rates.Counts { numerator: events(rows), denominator: size(rows) }
 }
 
-// With counts this small, a group is often emptied.
-type Tiny = Int where 0 <= it <= 2
-
 test "a running total agrees with the model, as batches are pooled, taken away or refused" (
-  steps: List<(Bool, List<(Member, Tiny, Tiny)>)>,
+  steps: List<(Bool, List<TinyRow>)>,
 ) {
   var running = Rate<Int>.new(), model = List<Row>()
   for (is_pooled, drawn) in steps {
-    batch = drawn.map(row => (Int(row.0), Int(row.1), Int(row.2)))
+    batch = widened(drawn)
     rest = model + batch.map(row => (row.0, -row.1, -row.2))
     overdrawn = counted_groups(batch)
       .filter(group => min(events(only(rest, group)), size(only(rest, group))) < 0)
@@ -341,8 +352,9 @@ test "the total less one group's counts is the total without that group" (rows: 
 }
 
 test "regrouping is the same as relabeling the rows" (rows: List<SmallRow>, labels: [Group; 3]) {
-  relabeled = widened(rows.map(row => (labels[Int(row.0)], row.1, row.2)))
-  expect rate_of(widened(rows)).regroup(group => Int(labels[group])) == rate_of(relabeled)
+  (finer, coarser) = (widened(rows), labels.map(label => Int(label)))
+  expect rate_of(finer).regroup(group => coarser[group])
+    == rate_of(relabeled(finer, group => coarser[group]))
 }
 
 test "reweighting agrees with the model, whatever a group's own size" (
@@ -350,7 +362,7 @@ test "reweighting agrees with the model, whatever a group's own size" (
   sizes: [Small; 3],
   doubled: Group,
 ) {
-  standard = Map.of(Group.all, group => (Int(group), Int(sizes[Int(group)])))
+  standard = Map.of([0, 1, 2], group => (group, Int(sizes[group])))
   check_reweighting(widened(rows), standard, Int(doubled))
 }
 
@@ -377,49 +389,28 @@ test "comparing agrees with the model" (first: List<SmallRow>, second: List<Smal
   }
 }
 
-// Five groups can make two sections that each have a mix of their own.
-type Member = Int where 0 <= it <= 4
-
-test "a breakdown agrees with the model, or is refused as the comparison is" (
-  first: List<(Member, Small, Small)>,
-  second: List<(Member, Small, Small)>,
-  sections: [Group; 5],
-) {
-  before = first.map(row => (Int(row.0), Int(row.1), Int(row.2)))
-  after = second.map(row => (Int(row.0), Int(row.1), Int(row.2)))
-  labels = sections.map(section => Int(section))
-  (from, to) = (rate_of(before), rate_of(after))
-  _ = rates.compare(from, to) catch reason {
-    _ = rates.break_down(from, to, group => labels[group]) catch same {
-      expect same == reason
-      return
-    }
-
-    panic("only the comparison was refused")
-  }
-
-  _ = check_breakdown(before, after, labels)
+// Returns why a comparison of any kind was refused, if it was.
+fn refusal<T>(comparing: fn() -> T fails rates.CompareError<Int>) -> rates.CompareError<Int>? {
+  _ = comparing() catch reason { return reason }
+  none
 }
 
-test "a short comparison agrees with the model, or is refused as the plain one is" (
-  first: List<(Member, Small, Small)>,
-  second: List<(Member, Small, Small)>,
+test "a breakdown and a short comparison agree with the model, or are refused as the plain one is" (
+  first: List<SectionRow>,
+  second: List<SectionRow>,
+  sections: [Group; 5],
   drawn: Small,
 ) {
-  before = first.map(row => (Int(row.0), Int(row.1), Int(row.2)))
-  after = second.map(row => (Int(row.0), Int(row.1), Int(row.2)))
-  limit = 3 * Int(drawn) - 3
+  (before, after) = (widened(first), widened(second))
+  (labels, limit) = (sections.map(section => Int(section)), 3 * Int(drawn) - 3)
   (from, to) = (rate_of(before), rate_of(after))
-  _ = rates.compare(from, to) catch reason {
-    _ = rates.compare_short(from, to, limit) catch same {
-      expect same == reason
-      return
-    }
-
-    panic("only the plain comparison was refused")
+  reason = refusal(() => rates.compare(from, to))
+  expect refusal(() => rates.break_down(from, to, group => labels[group])) == reason
+  expect refusal(() => rates.compare_short(from, to, limit)) == reason
+  if reason is none {
+    _ = check_breakdown(before, after, labels)
+    check_short_comparison(before, after, limit)
   }
-
-  check_short_comparison(before, after, limit)
 }
 
 // Generated rows seldom make a reversal, so this is a small world that has some.
@@ -481,7 +472,7 @@ test "many groups and large counts agree with the model" (seed: u64) {
   check_pooling([before, after])
   expect rate_of(before + after).minus(rate_of(before)) == rate_of(after)
   expect rate_of(before).regroup(group => group % 7)
-    == rate_of(before.map(row => (row.0 % 7, row.1, row.2)))
+    == rate_of(relabeled(before, group => group % 7))
 
   standard = Map.of(groups(before), group => (group, random_count(edit rng)))
   check_reweighting(before, standard, before[0].0)
@@ -515,7 +506,7 @@ test "each call lists groups in the order that they were first counted" (seed: u
   expect both.without(order[0]).groups.keys() == order[1..]
   expect both.filter(group => group % 3 > 0).groups.keys() == order.filter(group => group % 3 > 0)
   expect both.regroup(group => group % 7).groups.keys()
-    == counted_groups(rows.map(row => (row.0 % 7, row.1, row.2)))
+    == counted_groups(relabeled(rows, group => group % 7))
 }
 
 test "counts at the ends of an Int agree with the model" {
