@@ -289,7 +289,7 @@ These are only tested, by examples or against a plain model:
 - that pooling, `take_away` and arithmetic with a short fraction take linear time
 - the wording of errors
 
-[tests/model.tests](tests/model.tests) also checks the answers independently of the claims, with up
+The model in [tests/](tests) also checks the answers independently of the claims, with up
 to 40 groups and with counts up to the largest Int.
 
 ## Speed
