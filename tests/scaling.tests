@@ -1,7 +1,9 @@
-// Keeps a call on something small from costing as much as the large thing that it meets. Most of
-// these tests would run out of time if it did.
+// Catches a call whose time grows too fast, as when a small change goes through a whole large rate.
+// A test has no real clock, so these are large enough that such a call would run out of time. A
+// job that has to meet a limit in seconds belongs in test/timed_jobs.stet.
 import random
 import rates { Fraction, Rate }
+import ./large
 
 const customers = 300_000
 
@@ -40,18 +42,14 @@ test "running totals in a Map take in many small batches" {
 
 test "100,000 groups are broken down, in few sections or many" {
   sections = each(2, 50_000)
-  before = Rate<Int>.of(List.filled_by(100_000, group => (group, group % 7, 10 + group % 97)))
-  after = Rate<Int>.of(List.filled_by(100_000, group => (group, group % 11, 10 + group % 89)))
-  change = rates.break_down(before, after, group => group % sections)
+  change = rates.break_down(large.before(), large.after(), group => group % sections)
   expect change.sections.size == sections
   expect change.within.add(change.inside).add(change.between) == change.difference
 }
 
 test "100,000 groups are compared in short, whether some or all of them are small" {
   size = each(50, 1_000)
-  before = Rate<Int>.of(List.filled_by(100_000, group => (group, group % 7, 10 + group % 97)))
-  after = Rate<Int>.of(List.filled_by(100_000, group => (group, group % 11, 10 + group % 89)))
-  change = rates.compare_short(before, after, size)
+  change = rates.compare_short(large.before(), large.after(), size)
   expect change.other is some(other) and change.groups.size + other.groups.size == 100_000
   expect change.within.add(change.mix) == change.difference
 }

@@ -1,5 +1,8 @@
-// Runs users' loops at their real sizes. Each has to get its exact answer in under 10 s.
+// Times users' jobs at their real sizes, in a built program. Each has to get its exact answer in
+// under 10 s. A test of how one call's time grows needs no clock, and belongs in
+// tests/scaling.tests.
 import rates { Fraction, Rate }
+import ../tests/large
 
 fn check(what: Str, is_right: Bool) {
   if not is_right { panic("wrong answer: {what}") }
@@ -48,7 +51,7 @@ fn work_with_rows() {
 }
 
 fn cancel_orders() {
-  var running = Rate<Int>.of(List.filled_by(100_000, g => (g, g % 7, 10 + g % 97)))
+  var running = large.before()
   check("the total", "{running.total}" == "299995 out of 5799685")
 
   others = timed("leaving out each group", () => {
