@@ -35,6 +35,7 @@ pub fn Fraction.of(numerator: Int, denominator: Int) -> Fraction? {
 }
 
 pub fn Fraction.from_int(whole: Int) -> Fraction {
+  claim never panics
   claim result.top() == whole and result.bottom() == 1
 
   Fraction { numerator: Integer.from_int(whole), denominator: Integer.from_int(1) }
@@ -153,6 +154,7 @@ pub fn Fraction.add(self, other: Fraction) -> Fraction {
 
 // Adds up any number of fractions, much faster than a loop of `add` does.
 pub fn sum(terms: [Fraction]) -> Fraction {
+  claim never panics except [wrong_gcd, "deep recursion"]
   claim result.value().equals(sum_of(terms, term => term.value()))
 
   sum_by(terms, term => term)
