@@ -1,13 +1,16 @@
 # rates
 
-Rates that remember their numerators and denominators by group, so they pool correctly and can
-separate a real change from a change in mix.
+This Stet package holds a rate, such as returns out of orders, as whole-number counts for each of
+your groups. Its main job is to explain why a rate changed: how much came from changes within the
+groups, and how much from a change in their sizes.
 
-1 return out of 2 orders and 9 out of 98 make 10%, though the two percentages average about 30%. A
-`Rate` keeps the counts, and gives its answers as exact fractions.
+Keeping the counts also lets rates pool correctly. 1 return out of 2 orders and 9 out of 98 make 10%,
+though the two percentages average about 30%. Every answer is an exact fraction, and most of the
+package's rules are [proved](#whats-proved).
 
-## Using it
-In a Stet project, run `stet add DIR stats/rates`, where DIR is this folder. Then:
+## Comparing two rates
+In a Stet project, run `stet add DIR stats/rates`, where DIR is this folder. Then this program prints
+what its comments say:
 
 ```stet
 import stats/rates { Rate }
@@ -29,8 +32,60 @@ fn main() {
 ```
 
 A group can be a Text, a number, your own variant, a tuple or any other key of a Map.
-[demo/main.stet](demo/main.stet) is a longer example: `stet build demo/main.stet -o tmp/demo`.
+[demo/main.stet](demo/main.stet) is a longer example, which `stet run demo/main.stet` runs.
 
+A comparison has the two rates `before` and `after`, and their `difference`, which is exactly
+`within + mix`. Its `groups` has a row for each group, with that group's counts and its own two parts.
+The split is Kitagawa's, in which a group's share is its denominator over the total one:
+
+- `within` adds up each group's change in rate, times the mean of its two shares.
+- `mix` adds up each group's change in share, times the mean of its two rates. A group that appears
+  or vanishes counts wholly here. One share can only grow if another shrinks, so read the groups'
+  mix parts together.
+
+`is_reversal` flags Simpson's paradox: the total rose though every group fell, or the other way
+around. It goes by the groups that have a rate on both sides, and is false if there are none, or if
+one of them stayed exactly level.
+
+### Late returns and renamed groups
+If an order comes back in a month when its group had no orders, the group has counts like 1 out of 0,
+and the comparison is refused. If a group is renamed, it seems to vanish while another appears, so a
+real change is reported as mix. For either, merge groups with `regroup`, which keeps the totals.
+
+```stet
+import stats/rates { Rate }
+
+fn into_shoes(rate: Rate<Text>, merged: Text) -> Rate<Text> {
+  rate.regroup(group => if group == merged { "shoes" } else { group })
+}
+
+fn show(before: Rate<Text>, after: Rate<Text>) {
+  change = rates.compare(before, after) catch reason {
+    Console.print("{reason}")
+    return
+  }
+
+  Console.print("within {change.within.to_percent(1)}, mix {change.mix.to_percent(1)}")
+}
+
+fn main() {
+  // A hat that was ordered in May came back in June.
+  may = Rate<Text>.of([("books", 40, 800), ("shoes", 60, 197), ("hats", 0, 3)])
+  june = Rate<Text>.of([("books", 16, 400), ("shoes", 149, 600), ("hats", 1, 0)])
+  show(may, june)  // hats has a numerator, but its denominator is 0
+
+  // Merge its group on both sides.
+  show(into_shoes(may, "hats"), into_shoes(june, "hats"))  // within -2.6%, mix 9.2%
+
+  // Shoes were renamed to sneakers.
+  july = Rate<Text>.of([("books", 40, 800), ("shoes", 60, 200)])
+  august = Rate<Text>.of([("books", 40, 800), ("sneakers", 120, 200)])
+  show(july, august)                          // within 0.0%, mix 6.0%
+  show(july, into_shoes(august, "sneakers"))  // within 6.0%, mix 0.0%
+}
+```
+
+## The calls
 | Call | What it does | It fails if |
 |-|-|-|
 | `Rate<G>.new()` | Makes an empty rate | |
@@ -49,14 +104,16 @@ A group can be a Text, a number, your own variant, a tuple or any other key of a
 | `rates.compare_short(before, after, size)` | Does the same, with one row for the small groups | `compare` would, and for the same reason |
 | `rates.break_down(before, after, section_of)` | Splits it further, by section | `compare` would, and for the same reason |
 
-A `Fraction` has `to_percent(places)`, `to_fixed(places)` and `to_float()`, which are the only calls
-that round. It also has `add`, `sub`, `mul`, `div`, `neg`, `sign`, `compare` and `==`. To make one, call
-`Fraction.of(n, d)`, or for big Integers, `ratio(n, d)` from `stats/rates/fraction`. Both give none if
-d is 0, as `div` does.
+Rates and parts are `Fraction`s. A `Fraction` has `to_percent(places)`, `to_fixed(places)` and
+`to_float()`, which are the only calls that round. It also has `add`, `sub`, `mul`, `div`, `neg`,
+`sign`, `compare` and `==`. To make one, call `Fraction.from_int(n)` or `Fraction.of(n, d)`.
+
+After `import stats/rates/fraction`, `fraction.ratio(n, d)` makes one from big Integers, and
+`fraction.sum(list)` adds up a list of them, such as `change.groups.map(row => row.within)`. `of`,
+`ratio` and `div` give none for a division by 0.
 
 ## Keeping a running total
-`add_all` and `take_away` change a rate in place, in a time that goes by the batch's size. A call
-that's refused changes nothing.
+`add_all` and `take_away` change a rate in place. A call that's refused changes nothing.
 
 ```stet
 import stats/rates { Rate }
@@ -74,25 +131,6 @@ fn main() {
   }
 }
 ```
-
-If `take_away` leaves some group at 0 out of 0, it makes one pass over all the groups to drop it.
-
-`minus`, `without`, `filter`, `regroup` and `sizes` always go through the whole rate, as reweighting
-and comparing do, and `plus` may copy it. So keep them out of a loop over a large rate's batches or
-groups. `total`, `counts`, `value`, `add` and the `minus` of two `Counts` take constant time.
-
-## Reading a comparison
-`difference` is exactly `within + mix`, and `groups` has each group's own two parts. The split is
-Kitagawa's, in which a group's share is its denominator over the total one:
-
-- `within` adds up each group's change in rate, times the mean of its two shares.
-- `mix` adds up each group's change in share, times the mean of its two rates. A group that appears
-  or vanishes counts wholly here. One share can only grow if another shrinks, so read the groups'
-  mix parts together.
-
-`is_reversal` flags Simpson's paradox: the total rose though every group fell, or the other way
-around. It goes by the groups that have a rate on both sides, and is false if there are none, or if
-one of them stayed exactly level.
 
 ## Showing small groups as one row
 `compare_short` combines the groups whose denominators are below a size on both sides. A side that
@@ -175,7 +213,7 @@ that's undefined on one side takes the other side's value.
 | Field | What it has |
 |-|-|
 | `sections` | Each `section`, with its pooled counts `before` and `after`, its three parts, its `is_reversal` and its `groups`. They go by their first groups |
-| a section's `groups` | Each `group`, with its counts, `within` and `inside`, in the plain comparison's order |
+| a section's `groups` | Each `group`, with the plain comparison's order, counts and `within`, and its own `inside` |
 | `causes` | Each group's `within` and `inside` and each section's `between`, unless it's 0. A cause has a `kind`, a `section`, a `group` (none for a between) and an `amount` |
 | `is_reversal` | The plain comparison's flag |
 | `is_merged_reversal` | The flag for the two rates merged into sections |
@@ -186,8 +224,8 @@ group by group, within before inside. Every amount is a change in the overall ra
 three parts don't add up to the change in its own rate.
 
 ## What's proved
-A † marks a rule that also needs Stet's `big` package to find greatest common divisors correctly,
-which is only tested. [Where the proofs stop](#where-the-proofs-stop) has that and the other limits.
+A † marks a rule that also needs Stet's `big` package to find greatest common divisors correctly.
+[Limits](#limits) says more about that, and where else the proofs stop.
 
 **Counting**
 - A rate holds exactly the counts that it was given, and its total is the sum of its groups. It's
@@ -207,62 +245,65 @@ which is only tested. [Where the proofs stop](#where-the-proofs-stop) has that a
 - A standard that comes straight from `sizes()` never leaves out one of the rate's groups. If it has
   no size for one, the call fails.
 
-**Comparing**
-- `difference` is the true difference, and `within` and `mix` add up to it.
-- `groups` has each group of either side once, with its own counts and Kitagawa's two parts. Those
-  parts add up to `within` and to `mix`.
-- `within` is only positive if some group's rate rose, and only negative if one fell. `mix` is 0 if
+**Every kind of comparison**
+- `difference` is the true difference, and the parts add up to it. The rows, or the sections, add up
+  to each part.
+- Whatever size or sections you choose, the two rates, `within`, the mix and the flag are the plain
+  comparison's.
+- Checking with `==` gives true, whether you check a plain comparison's `within.add(mix)` against its
+  `difference`, or another kind's `within` and mix against the plain one's. †
+- The flag follows [its rule](#comparing-two-rates). When it's raised, `within` doesn't go the total's
+  way.
+- `within` is only positive if some group's rate rose, and only negative if one fell. The mix is 0 if
   no group's share changed.
-- `is_reversal` is true just when the total moved one way and every group with a rate on both sides
-  moved the other. There has to be such a group, and one that stayed level turns the flag off, however
-  small it is. When the flag is true, `within` doesn't go the total's way.
 
-**Showing small groups as one row**
+**A plain comparison**
+- `groups` has each group of either side once, with its own counts and Kitagawa's two parts.
+
+**A short comparison**
 - Each group is in exactly one row, and the rows' counts add up to the totals on both sides.
-- The rows' parts, with the other row's, add up to `within` and to `mix`. Those two add up to the
-  true difference.
-- The groups that aren't small have the plain comparison's rows, in its order. There's an other row
-  just when some group is small. It lists the small groups in that order, and has the sums of their
-  counts and parts.
+- `groups` and `other` hold just what's [described above](#showing-small-groups-as-one-row).
 - The other row has no `within` if none of its groups' rates changed, and no `mix` if none of their
   shares did.
-- The size never changes the two rates, `within`, `mix` or the flag, which are the plain comparison's.
-  So the flag goes by every group, and not by the rows that are shown.
-- Checking `within` or `mix` against the plain comparison's with `==` gives true. †
 
-**Breaking down**
-- The three parts add up to the true difference, and so do the causes. Groups add up to their
-  section, and sections to the totals.
-- However you choose sections, `within` is the plain comparison's, and `inside` plus `between` is its
-  `mix`.
-- Checking either of those with `==` gives true. †
-- Each section is listed once, with its pooled counts and just its own groups. Those have the order,
-  the counts and the `within` that the plain comparison gives them.
+**A breakdown**
+- Each section is listed once, with its pooled counts and just its own groups, which add up to its
+  `within` and `inside`. They have the plain comparison's order, counts and `within`.
 - Each `inside` and `between` follows its formula above. A section whose share didn't change has no
   `between`, and a group whose local share didn't change has no `inside`.
-- Swapping the sides only changes the sign of the formulas for `inside` and `between`.
-- Each of the three flags follows the rule for `is_reversal`, applied to all the groups, to the
-  sections or to one section's groups.
-- `causes` has each part that isn't 0 once, with its own kind, section and group. That the largest
-  comes first is only tested.
+- Swapping the sides only changes the sign of those two formulas.
+- The merged flag and each section's flag follow the same rule as the plain one.
+- `causes` has each part that isn't 0 once, with its own kind, section and group. They add up to the
+  difference.
 
 **Fractions**
-- Their arithmetic and their `compare` are exact.
-- They're in lowest terms, so two are `==` just when they're the same number, and
-  `within.add(mix) == difference` is always true. †
+- Their arithmetic, `fraction.sum` and `compare` are exact.
+- They're in lowest terms, so two are `==` just when they're the same number. †
 - A fraction prints as its own numerator and denominator. The text from `to_fixed` and `to_percent`
   reads back as its exact value, rounded once, in the way and to the places that you asked for.
 
 **Failures**
-- Each call fails in just the cases that the table in [Using it](#using-it) gives. Its reason is true,
+- Each call fails in just the cases that [the table of calls](#the-calls) gives. Its reason is true,
   and a group that it names is at fault.
 - No counts or standard can cause a panic in those calls, or in the calls on fractions that are
   listed below that table. †
 
-### Where the proofs stop
-- The rules marked † rely on `big`'s `gcd`, which is tested here against Euclid's algorithm. Each of
-  its answers is also checked at run time to be a common divisor. So a wrong one could cause a panic
-  or leave a fraction unreduced, but couldn't change its value.
+## What's only tested
+These are checked by examples, or against a plain model:
+- A rate's groups, the plain comparison's rows, sections and causes are each listed in the right order.
+- Swapping the sides of a whole comparison or breakdown only changes the signs of its parts.
+- `to_float` gives the nearest float, and decimal text has no extra zeros in front.
+- If several groups are at fault, a refusal names the first, and each error has the right wording.
+- `total.minus(counts)` is the total that `without` gives.
+- Pooling, `take_away` and arithmetic with a short fraction take linear time.
+- `big`'s `gcd` agrees with Euclid's algorithm.
+
+The model in [tests/model.tests](tests/model.tests) also checks the answers independently of the
+claims, with up to 40 groups and with counts up to the largest Int.
+
+## Limits
+- Each answer of `gcd` is checked at run time to be a common divisor. So a wrong one could cause a
+  panic or leave a fraction unreduced, but couldn't change its value.
 - The proofs don't cover running out of memory, stack or time. A sum of n groups recurses log2(n)
   deep. Nothing limits `places`, so limit one that comes from outside.
 - Each rule is proved for Int or Text groups. Other groups, such as the tuples in the example above,
@@ -273,31 +314,29 @@ which is only tested. [Where the proofs stop](#where-the-proofs-stop) has that a
   makes the call. You can't do that for the rules marked †, or for those about a weighted mean, a row's
   or a breakdown's parts or decimal text, since their terms are private to this package.
 - Because of the check on `gcd`, a program that says `must not panic` can't call anything that reduces
-  a fraction. That includes `value`, `reweighted`, `compare`, `compare_short`, `break_down` and a
-  fraction's `add`, `sub`, `mul` and `div`. One that says `must only panic explicitly` can.
+  a fraction. That includes `value`, `reweighted`, `compare`, `compare_short`, `break_down`,
+  `fraction.sum` and a fraction's `add`, `sub`, `mul` and `div`. One that says
+  `must only panic explicitly` can.
 - A library that says `must not panic` can count, pool and take subgroups away, with any type of
   group. [slow/strict_library.sh](slow/strict_library.sh) tests that with five types. It may be
   rejected for calling `filter`, `without` or `regroup`, even with Text groups, since Stet doesn't
   always give a library the proof that their sums fit.
 
-These are only tested, by examples or against a plain model:
-- the order of a rate's groups, of the plain comparison's rows, of sections and of causes
-- that swapping the sides of a whole comparison or breakdown only changes the signs of its parts
-- `to_float`, and that decimal text has no extra zeros in front
-- which group a refusal names, if several are at fault
-- that `total.minus(counts)` is the total that `without` gives
-- that pooling, `take_away` and arithmetic with a short fraction take linear time
-- the wording of errors
-
-The model in [tests/](tests) also checks the answers independently of the claims, with up
-to 40 groups and with counts up to the largest Int.
-
 ## Speed
-Counting and pooling take constant time for each group. On a running total of 100,000 groups, 100,000
-calls of `take_away` for one order each took 10 ms. Getting the overall rate without each group in
-turn, [as above](#keeping-a-running-total), took 20 ms. Moving a 30-day window through a year, with
-200 orders an hour, took 0.3 s.
+### Counting
+`total`, `counts`, `value`, `add` and the `minus` of two `Counts` take constant time. `add_all` and
+`take_away` take constant time for each group of the batch. But if `take_away` leaves some group at 0
+out of 0, it makes one pass over all the groups to drop it.
 
+`minus`, `without`, `filter`, `regroup` and `sizes` always go through the whole rate, as reweighting
+and comparing do, and `plus` may copy it. So keep them out of a loop over a large rate's batches or
+groups.
+
+On a running total of 100,000 groups, 100,000 calls of `take_away` for one order each took 10 ms.
+Getting the overall rate without each group in turn, [as above](#keeping-a-running-total), took 20 ms.
+Moving a 30-day window through a year, with 200 orders an hour, took 0.3 s.
+
+### Comparing
 **Comparing and breaking down are slow if there are many groups with large denominators,** such as
 amounts in cents. These times are from [bench/main.stet](bench/main.stet), which draws denominators
 at random. The last four columns are for `break_down`. A slower or busy machine can take twice as
@@ -325,8 +364,8 @@ grows in the same way, and takes about a third as long.
 ### Working with the rows
 A row's parts are short fractions, and a total such as `within` is a long one. `add`, `sub`, `mul`
 and `div` take time in proportion to the longer fraction, so long as the other is short. With 20,000
-groups and denominators of up to 100,000, adding up the rows' withins one by one took about 1 s, and
-so did dividing each by the whole `within`.
+groups and denominators of up to 100,000, dividing each row's `within` by the whole took about 1 s.
+Adding them up in a loop took 0.7 s, and **`fraction.sum` took 40 ms,** so use that for a subtotal.
 
 Arithmetic or `compare` on two long fractions is much slower, and each of those shares is long. So
 add up or rank the rows by their own parts, and divide last.
