@@ -38,6 +38,8 @@ pub fn group_parts(group: Sides, total: Sides) -> Parts {
   within = rate_after.sub(rate_before).mul(share_after.add(share_before))
   mix = share_after.sub(share_before).mul(rate_after.add(rate_before))
   denominator = scale.mul(group_scale).mul_int(2)
+
+  // The parts add up to the effect, and each only shows its own kind of change.
   prove (within.value() + mix.value()) * total.scale()
     == group.effect_on(total) * denominator.value()
   prove denominator.value() > 0, share_after.value() + share_before.value() > 0

@@ -71,16 +71,6 @@ proof fn row_count<Group: Key + Copy + Owned>(
 ) {
   require changes.map(change => change.group) == pairs.keys()
   claim changes.count(change => change.group == group) == if pairs.has(group) { 1 } else { 0 }
-
-  prove changes.count(change => change.group == group)
-    == changes.map(change => change.group).count(key => key == group)
-
-  distinct_count(pairs.keys(), group)
-}
-
-proof fn distinct_count<Group: Key + Copy + Owned>(keys: [Group], group: Group) {
-  require keys.all_distinct(key => key)
-  claim keys.count(key => key == group) == if keys.has(group) { 1 } else { 0 }
 }
 
 // The plain comparison's two parts add up to the difference, and each has only its own kind of

@@ -246,14 +246,6 @@ pub proof fn add_over(
   require bottom > 0, a.equals(quotient(a_top, bottom)), b.equals(quotient(b_top, bottom))
   require sum.equals(quotient(a_top + b_top, bottom))
   claim a.plus(b).equals(sum)
-
-  equals_add(a, quotient(a_top, bottom), b, quotient(b_top, bottom))
-  equals_chain(
-    a.plus(b),
-    quotient(a_top, bottom).plus(quotient(b_top, bottom)),
-    quotient(a_top + b_top, bottom),
-  )
-  equals_chain(a.plus(b), quotient(a_top + b_top, bottom), sum)
 }
 
 // So do any number of them.

@@ -28,9 +28,6 @@ proof fn groups_divide<Group: Key + Copy + Owned>(changes: [GroupChange<Group>],
   claim every group: Group {
     kept.count(change => change.group == group) + small.count(held => held == group)
       == changes.count(change => change.group == group)
-  } by {
-    prove small.count(held => held == group)
-      == changes.filter(change => change.is_small(size)).count(change => change.group == group)
   }
 }
 
